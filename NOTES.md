@@ -1,0 +1,14 @@
+# Notes
+
+## Open questions
+- **Does a deduced amount explain its parent's total?** Here it does. If a closed total of 100 has one child stated as 30 and another deduced as 70, nothing of the 100 is unexplained, and all of the 70 is. Otherwise the same 70 would be reported at two levels.
+- **What is a closed category with no children?** Here it's zero, the sum of an empty list. So a town that has a figure and no subdivisions is left open, and closing it is refused.
+- **Does withdrawing a figure unlist its category?** Here it doesn't. The amount becomes unknown, and not zero, since otherwise a closed parent would hand it to a sibling as a deduction.
+
+## Rules that must always hold
+1. The amounts beneath a category never exceed its total, and those beneath a closed category can always add up to it.
+2. An edit that makes the figures impossible is refused with the category named, and changes nothing. An edit that leaves them possible is accepted.
+3. The least and greatest amounts are exact: the true amount is never outside them, and each of them could be the true amount.
+4. An amount is called deduced only when its bounds meet, and stated only when someone stated it.
+5. Withdrawing or correcting a figure leaves nothing behind that rested on it, and changes no other figure.
+6. A category's remainder is what's left of its total after the least that each child can hold.
