@@ -1,0 +1,46 @@
+// What the map says about the amount at a path.
+
+import ./tally { Amount, Room, Tally }
+
+pub type Answer =
+  // Someone stated this amount.
+  | stated(Amount)
+  // Nobody did, but the other figures allow no other.
+  | deduced(Amount)
+  // The least and the greatest that it can be, which differ. With no total above the category,
+  // there's no greatest.
+  | bounded(Amount, Amount?)
+
+pub fn Answer.least(self) -> Amount {
+  match self {
+    :stated(amount) | :deduced(amount) => amount
+    :bounded(least, _) => least
+  }
+}
+
+// Returns none if nothing limits the amount.
+pub fn Answer.greatest(self) -> Amount? {
+  match self {
+    :stated(amount) | :deduced(amount) => amount
+    :bounded(_, greatest) => greatest
+  }
+}
+
+Answer is Shown {
+  fn text(self) -> Text {
+    match self {
+      :stated(amount) => "{amount} (stated)"
+      :deduced(amount) => "{amount} (deduced)"
+      :bounded(least, some(greatest)) => "{least} to {greatest} (bounded)"
+      :bounded(least, none) => "{least} or more (bounded)"
+    }
+  }
+}
+
+// Combines what's known from below a category with what's known from above it.
+pub fn answer_for(tally: Tally, room: Room) -> Answer {
+  if tally.stated is some(amount) { return :stated(amount) }
+  least = tally.floor()
+  if room.limit is :unlimited { return :bounded(least, none) }
+  if least == room.most { :deduced(least) } else { :bounded(least, room.most) }
+}

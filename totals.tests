@@ -1,0 +1,72 @@
+fn totals_of(figures: [(List<Text>, Int)]) -> Totals {
+  var totals = Totals.new()
+  for (path, amount) in figures { totals.state(path, amount) }
+  totals
+}
+
+test "with no total above it, a category has no greatest amount" {
+  totals = totals_of([(["north", "ayr"], 5), (["north", "oban"], 7)])
+  expect totals.amount(["north", "ayr"]) == :stated(5)
+  expect totals.amount(["north"]) == :bounded(12, none)
+  expect totals.amount([]) == :bounded(12, none)
+  expect totals.amount(["south"]) == :bounded(0, none)
+}
+
+test "the nearest total bounds every path beneath it" {
+  totals = totals_of([([], 100), (["north"], 30), (["south", "bath"], 20)])
+  expect totals.amount(["south"]) == :bounded(20, 70)
+  expect totals.amount(["north", "ayr"]) == :bounded(0, 30)
+  expect totals.amount(["east", "ely", "market"]) == :bounded(0, 50)
+}
+
+test "a total that's used up forces the rest" {
+  totals = totals_of([([], 100), (["north"], 30), (["south", "bath"], 70)])
+  expect totals.amount(["south"]) == :deduced(70)
+  expect totals.amount(["east"]) == :deduced(0)
+}
+
+test "a correction replaces the figure, and updates the answers" {
+  var totals = totals_of([([], 100), (["north"], 100)])
+  totals.state(["north"], 90)
+  expect totals.amount(["south"]) == :bounded(0, 10)
+  totals.state([], 90)
+  expect totals.amount(["south"]) == :deduced(0)
+}
+
+test "a refusal names the total that would be exceeded, and changes nothing" {
+  var totals = totals_of([([], 100), (["north"], 30), (["north", "ayr"], 20)])
+  before = totals
+  expect totals.state(["north", "isles", "skye"], 11) fails Refusal {
+    category: ["north"],
+    reason: :exceeded(1),
+  }
+
+  expect totals.state(["north"], 15) fails Refusal { category: ["north"], reason: :exceeded(5) }
+  expect totals.state(["south"], 72) fails Refusal { category: [], reason: :exceeded(2) }
+  expect totals.state(["south"], -1) fails Refusal { category: ["south"], reason: :negative }
+  expect totals == before
+}
+
+test "figures can add up to the largest Int, and no further" {
+  most = Int.max_value()
+  var totals = totals_of([(["a", "b"], most - 1), (["c"], 1)])
+  expect totals.amount([]) == :bounded(most, none)
+  expect totals.state(["d"], 1) fails Refusal { category: [], reason: :too_large }
+  totals.state([], most)
+  expect totals.state(["d"], most) fails Refusal { category: [], reason: :exceeded(most) }
+}
+
+test "names are taken exactly as they're given" {
+  totals = totals_of([(["a/b"], 1), (["a", "b"], 2), (["A"], 4), ([""], 8)])
+  expect totals.amount([]) == :bounded(15, none)
+}
+
+test "answers and refusals can be printed" {
+  expect "{Answer.stated(3)}, {Answer.deduced(0)}" == "3 (stated), 0 (deduced)"
+  expect "{Answer.bounded(1, 2)}" == "1 to 2 (bounded)"
+  expect "{Answer.bounded(1, none)}" == "1 or more (bounded)"
+  expect "{Refusal { category: ["a", "b"], reason: :exceeded(2) }}"
+    == "a > b: the amounts beneath it would exceed its total by 2"
+  expect "{Refusal { category: [], reason: :negative }}"
+    == "the whole map: an amount can't be negative"
+}
