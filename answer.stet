@@ -41,6 +41,7 @@ Answer is Shown {
 pub fn answer_for(tally: Tally, room: Room) -> Answer {
   if tally.stated is some(amount) { return :stated(amount) }
   least = tally.floor()
+  if not tally.is_loose() { return :deduced(least) }
   if room.limit is :unlimited { return :bounded(least, none) }
-  if least == room.most { :deduced(least) } else { :bounded(least, room.most) }
+  if room.is_exact or least == room.most { :deduced(room.most) } else { :bounded(least, room.most) }
 }

@@ -13,6 +13,9 @@ pub const blank = Category {}
 
 pub data Place { category: read Category, room: Room }
 
+// An edit of one category. Each of them also lists the category and its ancestors, if they're new.
+pub type Change = list | set_figure(Amount?) | set_closed(Bool)
+
 // Finds the category at a path below this root, and the room that the rest of the tree leaves it.
 pub fn Category.locate(self, path: [Text]) -> Place {
   from self
@@ -20,24 +23,37 @@ pub fn Category.locate(self, path: [Text]) -> Place {
   var place = Place { category: self, room: whole_room }
   for depth, name in path {
     parent = place.category
-    child = parent.children.get(name) else blank
-    room = place.room.inside(parent.tally, depth).for_child(parent.tally, child.tally)
-    place = Place { category: child, room }
+    shared_room = place.room.inside(parent.tally, depth)
+    place = match parent.children.get(name) {
+      some(child) => Place {
+        category: child,
+        room: shared_room.for_child(parent.tally, child.tally),
+      }
+      none => Place { category: blank, room: shared_room.for_unlisted(parent.tally, depth) }
+    }
   }
 
   place
 }
 
-// Sets the figure at a path, and lists any category on the way that's new. The caller has checked
-// that it fits.
-pub fn Category.state(edit self, path: [Text], amount: Amount) {
+// Returns the tally that a change would leave, which may be an impossible one.
+pub fn Category.tally_after(self, change: Change) -> Tally {
+  match change {
+    :list => @tally
+    :set_figure(stated) => Tally { ..@tally, stated }
+    :set_closed(is_closed) => Tally { ..@tally, is_closed }
+  }
+}
+
+// Makes a change at a path below this root. The caller has checked that it fits.
+pub fn Category.apply(edit self, path: [Text], change: Change) {
   var ancestors = List<Category>(), current = replace(edit self, Category {})
   for name in path {
     child = current.detach(name)
     ancestors.push(replace(edit current, child))
   }
 
-  current.tally.stated = amount
+  current.tally = current.tally_after(change)
 
   for name in reverse path {
     parent = ancestors.pop() else panic("each name on the path pushed an ancestor")
@@ -48,15 +64,21 @@ pub fn Category.state(edit self, path: [Text], amount: Amount) {
   self = current
 }
 
-// Moves a child out, and leaves a blank one in its place.
+// Moves a child out, and leaves a blank one in its place, which is loose.
 fn Category.detach(edit self, name: Str) -> Category {
-  child = replace(edit @children.get_or_insert(name, Category {}), Category {})
+  child = @children.put(name, Category {}) else {
+    @tally.loose_children += 1
+    return Category {}
+  }
+
   @tally.beneath -= child.tally.floor()
+  @tally.loose_children += 1 - child.tally.loose_count()
   child
 }
 
 // Puts a child in place of the blank one that `detach` left.
 fn Category.attach(edit self, name: Str, take child: Category) {
   @tally.beneath += child.tally.floor()
+  @tally.loose_children -= 1 - child.tally.loose_count()
   @children[name] = child
 }

@@ -1,12 +1,16 @@
 // Decides whether an edit leaves the figures possible, and if not, says where and why.
 
-import ./tally { Room, Tally }
+import ./tally { Amount, Room, Tally }
 
 pub type Reason =
   // The amount is below zero.
   | negative
   // The amounts beneath the category would exceed its total by this much.
   | exceeded(Int)
+  // The category would be closed, with amounts beneath it that fall this far short of its total.
+  | short(Int)
+  // The category is closed, and doesn't list a child of this name.
+  | closed_to(Text)
   // The figures would add up to more than an Int can hold.
   | too_large
 
@@ -20,6 +24,9 @@ Refusal is Shown {
     match @reason {
       :negative => "{name}: an amount can't be negative"
       :exceeded(excess) => "{name}: the amounts beneath it would exceed its total by {excess}"
+      :short(shortfall) =>
+        "{name}: the amounts beneath it would fall {shortfall} short of its total"
+      :closed_to(child) => "{name}: it's closed, and doesn't list {child}"
       :too_large => "{name}: the figures would add up to more than {Int.max_value()}"
     }
   }
@@ -27,17 +34,23 @@ Refusal is Shown {
 
 // Fails unless the category at this path can have this tally, given the room that it has.
 pub fn check(path: [Text], tally: Tally, room: Room) fails Refusal {
-  if tally.beneath > tally.floor() {
-    fail Refusal { category: path, reason: :exceeded(tally.beneath - tally.floor()) }
+  floor = tally.floor()
+  if misfit(tally.beneath, tally.has_outlet(), floor, is_exact: true) is some(reason) {
+    fail Refusal { category: path, reason }
   }
 
-  if tally.floor() > room.most {
-    fail match room.limit {
-      :unlimited => Refusal { category: [], reason: :too_large }
-      :total(depth) => Refusal {
-        category: path[..depth],
-        reason: :exceeded(tally.floor() - room.most),
-      }
+  match room.limit {
+    :unlimited => if floor > room.most { fail Refusal { category: [], reason: :too_large } }
+    :total(depth) => if misfit(floor, tally.is_loose(), room.most, room.is_exact) is some(reason) {
+      fail Refusal { category: path[..depth], reason }
     }
+    :closed(depth) => fail Refusal { category: path[..depth], reason: :closed_to(path[depth]) }
   }
+}
+
+// Says why an amount can't stay within a target, or can't reach one that has to be met exactly.
+fn misfit(amount: Amount, can_grow: Bool, target: Amount, is_exact: Bool) -> Reason? {
+  if amount > target { return :exceeded(amount - target) }
+  if amount < target and is_exact and not can_grow { return :short(target - amount) }
+  none
 }

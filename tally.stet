@@ -6,12 +6,27 @@ pub type Amount = Int where it >= 0
 // All that matters about a category and its descendants, seen from outside it.
 pub data Tally {
   stated: Amount? = none,
+  is_closed: Bool = false,
   // The sum of the children's floors.
   beneath: Amount = 0,
+  loose_children: Size = 0,
 }
 
 // The least that the category can hold, going only by itself and its descendants.
 pub fn Tally.floor(self) -> Amount { @stated else @beneath }
+
+// Whether more than the children's floors can go beneath the category: in a loose child, or in one
+// that isn't listed.
+pub fn Tally.has_outlet(self) -> Bool { not @is_closed or @loose_children > 0 }
+
+// Going only by itself and its descendants, a loose category can hold its floor or anything more,
+// and any other holds exactly its floor. Figures are exact, so there's nothing in between.
+pub fn Tally.is_loose(self) -> Bool { @stated is none and @has_outlet() }
+
+// What the category adds to its parent's count of loose children.
+pub fn Tally.loose_count(self) -> Size {
+  if @is_loose() { 1 } else { 0 }
+}
 
 // What limits a category from outside.
 pub type Limit =
@@ -19,19 +34,35 @@ pub type Limit =
   | unlimited
   // The total that's stated this many levels below the root.
   | total(Size)
+  // The closed category this many levels below the root, which doesn't list the next on the path.
+  | closed(Size)
 
-// What the rest of the map allows a category to hold.
-pub data Room { most: Amount, limit: Limit }
+// What the rest of the map allows a category to hold. That's anything up to `most`, unless the
+// category is the only outlet for a total, and then it has to hold exactly that much.
+pub data Room { most: Amount, is_exact: Bool, limit: Limit }
 
-pub const whole_room = Room { most: Int.max_value(), limit: :unlimited }
+pub const whole_room = Room { most: Int.max_value(), is_exact: false, limit: :unlimited }
 
 // Returns the room that a category's children share. A stated total replaces all that's above it.
 pub fn Room.inside(self, tally: Tally, depth: Size) -> Room {
   total = tally.stated else return self
-  Room { most: total, limit: :total(depth) }
+  Room { most: total, is_exact: true, limit: :total(depth) }
 }
 
-// Returns one child's part of the room that the children share.
+// Returns a listed child's part of the room that the children share.
 pub fn Room.for_child(self, parent: Tally, child: Tally) -> Room {
-  Room { most: @most - (parent.beneath - child.floor()), limit: @limit }
+  Room {
+    most: @most - (parent.beneath - child.floor()),
+    is_exact: @is_exact and parent.is_closed and parent.loose_children == child.loose_count(),
+    limit: @limit,
+  }
+}
+
+// Returns the part of the room that's left for a child that isn't listed.
+pub fn Room.for_unlisted(self, parent: Tally, depth: Size) -> Room {
+  if parent.is_closed {
+    return Room { most: 0, is_exact: false, limit: :closed(depth) }
+  }
+
+  Room { most: @most - parent.beneath, is_exact: false, limit: @limit }
 }

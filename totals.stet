@@ -7,9 +7,9 @@
 pub module
 
 import ./answer
-import ./category { Category }
+import ./category { Category, Change }
 import ./refusal
-import ./tally { Tally }
+import ./tally
 
 pub type Amount = tally.Amount
 
@@ -24,9 +24,20 @@ pub fn Totals.new() -> Totals { Totals { root: category.blank } }
 // States a category's total, or corrects the one that was stated before.
 pub fn Totals.state(edit self, path: [Text], amount: Int) fails Refusal {
   if amount < 0 { fail Refusal { category: path, reason: :negative } }
+  @change(path, :set_figure(amount))
+}
+
+// Lists a category without giving it a figure. Stating or closing one lists it too.
+pub fn Totals.list(edit self, path: [Text]) fails Refusal { @change(path, :list) }
+
+// Says that all of a category's children are listed, so that it holds exactly their sum. If it has
+// none, that's zero.
+pub fn Totals.close(edit self, path: [Text]) fails Refusal { @change(path, :set_closed(true)) }
+
+fn Totals.change(edit self, path: [Text], change: Change) fails Refusal {
   place = @root.locate(path)
-  refusal.check(path, Tally { ..place.category.tally, stated: amount }, place.room)
-  @root.state(path, amount)
+  refusal.check(path, place.category.tally_after(change), place.room)
+  @root.apply(path, change)
 }
 
 // Returns the least and the greatest possible amount at any path, whether or not it's listed.

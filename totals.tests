@@ -69,4 +69,73 @@ test "answers and refusals can be printed" {
     == "a > b: the amounts beneath it would exceed its total by 2"
   expect "{Refusal { category: [], reason: :negative }}"
     == "the whole map: an amount can't be negative"
+  expect "{Refusal { category: ["a"], reason: :short(2) }}"
+    == "a: the amounts beneath it would fall 2 short of its total"
+  expect "{Refusal { category: ["a"], reason: :closed_to("b") }}"
+    == "a: it's closed, and doesn't list b"
+}
+
+// A closed total of 100, of which the north has 30 and the south hasn't reported.
+fn two_regions() -> Totals {
+  var totals = totals_of([([], 100), (["north"], 30)])
+  totals.list(["south"])
+  totals.close([])
+  totals
+}
+
+test "the last unknown child of a closed total is deduced, and bounds what's beneath it" {
+  var totals = two_regions()
+  expect totals.amount(["south"]) == :deduced(70)
+  totals.state(["south", "bath"], 20)
+  expect totals.amount(["south", "wells"]) == :bounded(0, 50)
+  totals.list(["south", "wells"])
+  totals.close(["south"])
+  expect totals.amount(["south", "wells"]) == :deduced(50)
+  totals.state(["north"], 35)
+  expect totals.amount(["south", "wells"]) == :deduced(45)
+}
+
+test "two unknown children of a closed total are only bounded" {
+  var totals = totals_of([([], 100), (["north", "ayr"], 30)])
+  totals.list(["south"])
+  totals.close([])
+  expect totals.amount(["north"]) == :bounded(30, 100)
+  expect totals.amount(["south"]) == :bounded(0, 70)
+}
+
+test "a closed category is the sum of its children, which can force its sibling" {
+  var totals = totals_of([(["north", "ayr"], 5), (["north", "oban"], 7)])
+  totals.close(["north"])
+  expect totals.amount(["north"]) == :deduced(12)
+  totals.list(["south"])
+  totals.close([])
+  expect totals.amount(["south"]) == :bounded(0, none)
+  totals.state([], 20)
+  expect totals.amount(["south"]) == :deduced(8)
+}
+
+test "a closed category has nothing in a child that it doesn't list, and takes no new one" {
+  var totals = two_regions()
+  expect totals.amount(["east", "ely"]) == :deduced(0)
+  expect totals.state(["east", "ely"], 0) fails Refusal { category: [], reason: :closed_to("east") }
+  expect totals.list(["east"]) fails Refusal { category: [], reason: :closed_to("east") }
+  expect totals.close(["east"]) fails Refusal { category: [], reason: :closed_to("east") }
+  expect totals == two_regions()
+}
+
+test "a refusal names the total that couldn't be reached" {
+  var totals = two_regions()
+  totals.state(["south", "bath"], 20)
+  before = totals
+  expect totals.state(["south"], 69) fails Refusal { category: [], reason: :short(1) }
+  expect totals.close(["south"]) fails Refusal { category: [], reason: :short(50) }
+  expect totals.close(["north"]) fails Refusal { category: ["north"], reason: :short(30) }
+  expect totals == before
+}
+
+test "a closed category with no children holds nothing" {
+  var totals = Totals.new()
+  totals.close(["north"])
+  expect totals.amount(["north"]) == :deduced(0)
+  expect totals.state(["north"], 1) fails Refusal { category: ["north"], reason: :short(1) }
 }
