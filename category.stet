@@ -11,25 +11,25 @@ pub type Category {
 // Stands in for any category that isn't listed, since nothing is known about one.
 pub const blank = Category {}
 
-pub data Place { category: read Category, room: Room }
+pub data Place { category: read Category, is_listed: Bool, room: Room }
 
 // An edit of one category. Each of them also lists the category and its ancestors, if they're new.
-pub type Change = list | set_figure(Amount?) | set_closed(Bool)
+pub type Change = list | set_figure(Amount?) | set_closed(Bool) | remove_child(Text)
 
 // Finds the category at a path below this root, and the room that the rest of the tree leaves it.
 pub fn Category.locate(self, path: [Text]) -> Place {
   from self
 
-  var place = Place { category: self, room: whole_room }
+  var place = Place { category: self, is_listed: true, room: whole_room }
   for depth, name in path {
     parent = place.category
     shared_room = place.room.inside(parent.tally, depth)
-    place = match parent.children.get(name) {
-      some(child) => Place {
-        category: child,
-        room: shared_room.for_child(parent.tally, child.tally),
-      }
-      none => Place { category: blank, room: shared_room.for_unlisted(parent.tally, depth) }
+    if parent.children.get(name) is some(child) {
+      room = shared_room.for_child(parent.tally, child.tally)
+      place = Place { category: child, is_listed: true, room }
+    } else {
+      room = shared_room.for_unlisted(parent.tally, depth)
+      place = Place { category: blank, is_listed: false, room }
     }
   }
 
@@ -42,6 +42,14 @@ pub fn Category.tally_after(self, change: Change) -> Tally {
     :list => @tally
     :set_figure(stated) => Tally { ..@tally, stated }
     :set_closed(is_closed) => Tally { ..@tally, is_closed }
+    :remove_child(name) => {
+      child = @children.get(name) else return @tally
+      Tally {
+        ..@tally,
+        beneath: @tally.beneath - child.tally.floor(),
+        loose_children: @tally.loose_children - child.tally.loose_count(),
+      }
+    }
   }
 }
 
@@ -54,6 +62,7 @@ pub fn Category.apply(edit self, path: [Text], change: Change) {
   }
 
   current.tally = current.tally_after(change)
+  if change is :remove_child(name) { current.children.swap_remove(name) }
 
   for name in reverse path {
     parent = ancestors.pop() else panic("each name on the path pushed an ancestor")

@@ -27,12 +27,36 @@ pub fn Totals.state(edit self, path: [Text], amount: Int) fails Refusal {
   @change(path, :set_figure(amount))
 }
 
+// Takes back a category's figure and returns it, or returns none if it had none. The category stays
+// listed, so its amount becomes unknown and not zero.
+pub fn Totals.withdraw(edit self, path: [Text]) -> ignorable Amount? {
+  figure = try @root.locate(path).category.tally.stated
+  @root.apply(path, :set_figure(none))
+  figure
+}
+
 // Lists a category without giving it a figure. Stating or closing one lists it too.
 pub fn Totals.list(edit self, path: [Text]) fails Refusal { @change(path, :list) }
 
 // Says that all of a category's children are listed, so that it holds exactly their sum. If it has
 // none, that's zero.
 pub fn Totals.close(edit self, path: [Text]) fails Refusal { @change(path, :set_closed(true)) }
+
+// Undoes `close`. It does nothing to a category that isn't closed.
+pub fn Totals.reopen(edit self, path: [Text]) {
+  if @is_closed(path) { @root.apply(path, :set_closed(false)) }
+}
+
+// Unlists a category and all that's beneath it, with their figures. A closed parent stays closed,
+// so its other children then have to make up its total. The empty path clears the map.
+pub fn Totals.remove(edit self, path: [Text]) fails Refusal {
+  name = path.last() else {
+    @root = category.blank
+    return
+  }
+
+  if @is_listed(path) { @change(path[..path.size - 1], :remove_child(name)) }
+}
 
 fn Totals.change(edit self, path: [Text], change: Change) fails Refusal {
   place = @root.locate(path)
@@ -45,3 +69,8 @@ pub fn Totals.amount(self, path: [Text]) -> Answer {
   place = @root.locate(path)
   answer.answer_for(place.category.tally, place.room)
 }
+
+// The empty path is always listed.
+pub fn Totals.is_listed(self, path: [Text]) -> Bool { @root.locate(path).is_listed }
+
+pub fn Totals.is_closed(self, path: [Text]) -> Bool { @root.locate(path).category.tally.is_closed }

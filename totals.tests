@@ -139,3 +139,65 @@ test "a closed category with no children holds nothing" {
   expect totals.amount(["north"]) == :deduced(0)
   expect totals.state(["north"], 1) fails Refusal { category: ["north"], reason: :short(1) }
 }
+
+test "withdrawing a figure withdraws the chain of deductions that rested on it" {
+  var totals = two_regions()
+  totals.list(["south", "bath"])
+  totals.close(["south"])
+  expect totals.amount(["south", "bath"]) == :deduced(70)
+
+  expect totals.withdraw(["north"]) == 30
+  expect totals.amount(["north"]) == :bounded(0, 100)
+  expect totals.amount(["south", "bath"]) == :bounded(0, 100)
+
+  expect totals.withdraw([]) == 100
+  expect totals.amount(["south", "bath"]) == :bounded(0, none)
+}
+
+test "a withdrawn figure that the others force comes back as deduced" {
+  var totals = two_regions()
+  totals.state(["south"], 70)
+  expect totals.amount(["south"]) == :stated(70)
+  totals.withdraw([])
+  expect totals.amount([]) == :deduced(100)
+}
+
+test "withdrawing, reopening or removing what isn't there does nothing" {
+  var totals = two_regions()
+  expect totals.withdraw(["south"]) is none and totals.withdraw(["east"]) is none
+  totals.reopen(["north", "ayr"])
+  totals.remove(["east", "ely"])
+  totals.remove(["north", "isles", "skye"])
+  expect totals == two_regions()
+}
+
+test "reopening withdraws what closing forced" {
+  var totals = two_regions()
+  expect totals.is_closed([])
+  totals.reopen([])
+  expect not totals.is_closed([])
+  expect totals.amount(["south"]) == :bounded(0, 70)
+  totals.state(["east"], 5)
+  expect totals.amount(["south"]) == :bounded(0, 65)
+}
+
+test "removing a category takes its figures, unless a closed total needs it" {
+  var totals = two_regions()
+  totals.state(["north", "ayr"], 5)
+  expect totals.remove(["south"]) fails Refusal { category: [], reason: :short(70) }
+  totals.remove(["north"])
+  expect not totals.is_listed(["north", "ayr"]) and totals.is_listed(["south"])
+  expect totals.amount(["south"]) == :deduced(100)
+  totals.remove([])
+  expect totals == Totals.new()
+}
+
+test "figures that hold each other in place are corrected by withdrawing one first" {
+  var totals = two_regions()
+  totals.state(["south"], 70)
+  expect totals.state(["north"], 35) fails Refusal { category: [], reason: :exceeded(5) }
+  totals.withdraw(["south"])
+  totals.state(["north"], 35)
+  totals.state(["south"], 65)
+  expect totals.amount(["north"]) == :stated(35) and totals.amount(["south"]) == :stated(65)
+}
