@@ -45,3 +45,12 @@ pub fn answer_for(tally: Tally, room: Room) -> Answer {
   if room.limit is :unlimited { return :bounded(least, none) }
   if room.is_exact or least == room.most { :deduced(room.most) } else { :bounded(least, room.most) }
 }
+
+// Returns what's left of a known amount after the least that each child can hold.
+pub fn remainder_for(tally: Tally, room: Room) -> Amount? {
+  answer = answer_for(tally, room)
+  if answer is :bounded(_, _) { return none }
+
+  // The one loose child of a closed category is deduced to hold all that its siblings leave.
+  if tally.is_closed and tally.loose_children == 1 { 0 } else { answer.least() - tally.beneath }
+}

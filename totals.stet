@@ -70,6 +70,20 @@ pub fn Totals.amount(self, path: [Text]) -> Answer {
   answer.answer_for(place.category.tally, place.room)
 }
 
+// Returns how much of a category's amount is left after the least that each child can hold, or none
+// if that amount is only bounded. An amount that's deduced for a child counts as explained.
+pub fn Totals.unexplained(self, path: [Text]) -> Amount? {
+  place = @root.locate(path)
+  answer.remainder_for(place.category.tally, place.room)
+}
+
+// Returns the names of a category's listed children, sorted by their bytes.
+pub fn Totals.children(self, path: [Text]) -> List<Text> {
+  var names = @root.locate(path).category.children.keys()
+  names.sort()
+  names
+}
+
 // The empty path is always listed.
 pub fn Totals.is_listed(self, path: [Text]) -> Bool { @root.locate(path).is_listed }
 

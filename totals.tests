@@ -201,3 +201,29 @@ test "figures that hold each other in place are corrected by withdrawing one fir
   totals.state(["south"], 65)
   expect totals.amount(["north"]) == :stated(35) and totals.amount(["south"]) == :stated(65)
 }
+
+test "a remainder shrinks as figures arrive, at any depth beneath it" {
+  var totals = totals_of([([], 100)])
+  expect totals.unexplained([]) == 100
+  totals.state(["south", "bath"], 20)
+  expect totals.unexplained([]) == 80 and totals.unexplained(["south"]) is none
+  totals.state(["south"], 45)
+  expect totals.unexplained([]) == 55 and totals.unexplained(["south"]) == 25
+  totals.withdraw([])
+  expect totals.unexplained([]) is none
+}
+
+test "a deduced amount explains its parent's total, and has a remainder of its own" {
+  var totals = two_regions()
+  totals.state(["south", "bath"], 20)
+  expect totals.unexplained([]) == 0 and totals.unexplained(["south"]) == 50
+  totals.withdraw(["north"])
+  expect totals.unexplained([]) == 80 and totals.unexplained(["south"]) is none
+}
+
+test "children are sorted, and include those with no figure" {
+  var totals = totals_of([(["south", "bath"], 1), (["north"], 2)])
+  totals.list(["east"])
+  expect totals.children([]) == ["east", "north", "south"]
+  expect totals.children(["north"]).is_empty() and totals.children(["west"]).is_empty()
+}
