@@ -1,12 +1,17 @@
 // The tree of categories. Each keeps a tally of its children, so that a read or an edit only has to
 // visit the categories on its path. Both are loops, so a path can be of any depth.
 
-import ./tally { Amount, Room, Tally, whole_room }
+import ./tally { Amount, Room, Space, Tally, whole_room }
 
 pub type Category {
   pub readonly tally: Tally = Tally {},
   pub readonly children: Map<Text, Category> = Map(),
 }
+  // The tally is never out of date.
+  claim @tally.beneath == @children.values().sum(child => child.tally.floor())
+  claim @tally.loose_children == @children.values().count(child => child.tally.is_loose())
+  // The amounts beneath a category never exceed its total, and can always add up to it.
+  claim @tally.is_consistent()
 
 // Stands in for any category that isn't listed, since nothing is known about one.
 pub const blank = Category {}
@@ -19,9 +24,28 @@ pub type Change = list | set_figure(Amount?) | set_closed(Bool) | remove_child(T
 // Finds the category at a path below this root, and the room that the rest of the tree leaves it.
 pub fn Category.locate(self, path: [Text]) -> Place {
   from self
+  claim identical(result.category, @at(path, path.size))
+  claim result.room.space() == @space_at(path, path.size)
+  claim result.room.space().admits(result.category.tally)
+  claim (result.room.limit is not :closed(_)) == @can_list(path, path.size)
+  claim if result.is_listed {
+    @can_list(path, path.size)
+  } else {
+    identical(result.category, blank)
+  }
 
   var place = Place { category: self, is_listed: true, room: whole_room }
   for depth, name in path {
+    invariant identical(place.category, @at(path, depth))
+    invariant place.room.space() == @space_at(path, depth)
+    invariant place.room.space().admits(place.category.tally)
+    invariant (place.room.limit is not :closed(_)) == @can_list(path, depth)
+    invariant if place.is_listed {
+      @can_list(path, depth)
+    } else {
+      identical(place.category, blank)
+    }
+
     parent = place.category
     shared_room = place.room.inside(parent.tally, depth)
     if parent.children.get(name) is some(child) {
@@ -55,8 +79,18 @@ pub fn Category.tally_after(self, change: Change) -> Tally {
 
 // Makes a change at a path below this root. The caller has checked that it fits.
 pub fn Category.apply(edit self, path: [Text], change: Change) {
+  proved require @can_list(path, path.size)
+  proved require @at(path, path.size).tally_after(change).is_consistent()
+  proved require @space_at(path, path.size).admits(@at(path, path.size).tally_after(change))
+
+  spec root = self
   var ancestors = List<Category>(), current = replace(edit self, Category {})
-  for name in path {
+  for depth, name in path {
+    invariant identical(current, root.at(path, depth)) and ancestors.size == depth
+    invariant every level in 0..depth {
+      is_detached(root.at(path, level), ancestors[level], path[level])
+    }
+
     child = current.detach(name)
     ancestors.push(replace(edit current, child))
   }
@@ -64,7 +98,18 @@ pub fn Category.apply(edit self, path: [Text], change: Change) {
   current.tally = current.tally_after(change)
   if change is :remove_child(name) { current.children.swap_remove(name) }
 
-  for name in reverse path {
+  for depth, name in reverse path {
+    invariant ancestors.size == depth and root.space_at(path, depth).admits(current.tally)
+    invariant every level in 0..depth {
+      is_detached(root.at(path, level), ancestors[level], path[level])
+    }
+
+    invariant root.can_list(path, depth)
+
+    proof every_category_fits(root, path, depth)
+    prove root.space_at(path, depth + 1) == root.space_at(path, depth)
+      .below(root.at(path, depth).tally, root.at(path, depth).children.get(name)?.tally)
+    prove is_detached(root.at(path, depth), ancestors[depth], name)
     parent = ancestors.pop() else panic("each name on the path pushed an ancestor")
     child = replace(edit current, parent)
     current.attach(name, child)
@@ -75,6 +120,9 @@ pub fn Category.apply(edit self, path: [Text], change: Change) {
 
 // Moves a child out, and leaves a blank one in its place, which is loose.
 fn Category.detach(edit self, name: Str) -> Category {
+  claim identical(result, (old self).child(name))
+  claim is_detached(old self, self, name)
+
   child = @children.put(name, Category {}) else {
     @tally.loose_children += 1
     return Category {}
@@ -87,7 +135,61 @@ fn Category.detach(edit self, name: Str) -> Category {
 
 // Puts a child in place of the blank one that `detach` left.
 fn Category.attach(edit self, name: Str, take child: Category) {
+  proved require identical(@children.get(name), some(blank))
+  proved require if @tally.stated is some(total) {
+    Space {
+      most: total - @tally.beneath,
+      is_exact: @tally.is_closed and @tally.loose_children == 1,
+      is_limited: true,
+    }.admits(child.tally)
+  }
+
   @tally.beneath += child.tally.floor()
   @tally.loose_children -= 1 - child.tally.loose_count()
   @children[name] = child
+}
+
+// The rest of this file is only for claims.
+
+pub spec fn Category.child(self, name: Str) -> Category { @children.get(name) else blank }
+
+// The category that the first `depth` names of a path lead to.
+pub spec fn Category.at(self, path: [Text], depth: Int) -> Category {
+  if 0 < depth <= path.size { @at(path, depth - 1).child(path[depth - 1]) } else { self }
+}
+
+// The space that the rest of the tree leaves for that category.
+pub spec fn Category.space_at(self, path: [Text], depth: Int) -> Space {
+  claim if result.is_exact { result.is_limited }
+
+  if not 0 < depth <= path.size { return whole_room.space() }
+  parent = @at(path, depth - 1)
+  @space_at(path, depth - 1).below(parent.tally, parent.children.get(path[depth - 1])?.tally)
+}
+
+// Whether that category is listed already, or could be without adding to a closed one.
+pub spec fn Category.can_list(self, path: [Text], depth: Int) -> Bool {
+  if not 0 < depth <= path.size { return true }
+  parent = @at(path, depth - 1)
+  @can_list(path, depth - 1)
+    and (parent.children.has(path[depth - 1]) or not parent.tally.is_closed)
+}
+
+spec fn is_detached(before: Category, after: Category, name: Str) -> Bool {
+  child = before.child(name).tally
+  after.tally.stated == before.tally.stated
+    and after.tally.is_closed == before.tally.is_closed
+    and after.tally.beneath == before.tally.beneath - child.floor()
+    and after.tally.loose_children
+      == before.tally.loose_children
+        + 1
+        - (if before.children.has(name) { child.loose_count() } else { 0 })
+    and identical(after.children.get(name), some(blank))
+}
+
+proof fn every_category_fits(root: Category, path: [Text], depth: Int) {
+  require 0 <= depth <= path.size
+  claim root.space_at(path, depth).admits(root.at(path, depth).tally)
+
+  if depth > 0 { every_category_fits(root, path, depth - 1) }
 }

@@ -66,3 +66,44 @@ pub fn Room.for_unlisted(self, parent: Tally, depth: Size) -> Room {
 
   Room { most: @most - parent.beneath, is_exact: false, limit: @limit }
 }
+
+// The rest of this file is only for claims.
+
+// The amounts beneath the category are within its total, and can add up to it.
+pub spec fn Tally.is_consistent(self) -> Bool {
+  if @stated is some(total) { @beneath == total or (@beneath < total and @has_outlet()) }
+}
+
+pub spec fn Tally.allows(self, amount: Int) -> Bool {
+  amount == @floor() or (amount > @floor() and @is_loose())
+}
+
+// A Room as proofs see it, with arithmetic that can't overflow.
+pub spec data Space { most: Int, is_exact: Bool, is_limited: Bool }
+
+pub spec fn Room.space(self) -> Space {
+  Space { most: @most, is_exact: @is_exact, is_limited: @limit is not :unlimited }
+}
+
+// Whether a category with this tally can hold some amount that the space allows.
+pub spec fn Space.admits(self, tally: Tally) -> Bool {
+  tally.floor() == @most or (tally.floor() < @most and (tally.is_loose() or not @is_exact))
+}
+
+// Returns the space for a child, which has no tally if it isn't listed.
+pub spec fn Space.below(self, parent: Tally, child: Tally?) -> Space {
+  spare = (if parent.stated is some(total) { total } else { @most }) - parent.beneath
+  is_limited = @is_limited or parent.stated is not none
+  listed = child else return Space {
+    most: if parent.is_closed { 0 } else { spare },
+    is_exact: false,
+    is_limited: is_limited or parent.is_closed,
+  }
+
+  is_only_outlet = parent.is_closed and parent.loose_children == listed.loose_count()
+  Space {
+    most: spare + listed.floor(),
+    is_exact: is_only_outlet and (@is_exact or parent.stated is not none),
+    is_limited,
+  }
+}

@@ -2,6 +2,7 @@
 
 import totals { Totals }
 
+// allow(may-not-terminate): it goes only as deep as the categories that main lists.
 fn print_tree(hives: Totals, path: [Text]) {
   label = "  ".repeat(path.size) + (path.last() else "Country")
   var line = "{label.pad_end(14)}{hives.amount(path)}"
