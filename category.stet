@@ -187,7 +187,7 @@ spec fn is_detached(before: Category, after: Category, name: Str) -> Bool {
     and identical(after.children.get(name), some(blank))
 }
 
-proof fn every_category_fits(root: Category, path: [Text], depth: Int) {
+pub proof fn every_category_fits(root: Category, path: [Text], depth: Int) {
   require 0 <= depth <= path.size
   claim root.space_at(path, depth).admits(root.at(path, depth).tally)
 

@@ -85,6 +85,10 @@ pub spec fn Room.space(self) -> Space {
   Space { most: @most, is_exact: @is_exact, is_limited: @limit is not :unlimited }
 }
 
+pub spec fn Space.allows(self, amount: Int) -> Bool {
+  if @is_exact { amount == @most } else { amount >= 0 and (amount <= @most or not @is_limited) }
+}
+
 // Whether a category with this tally can hold some amount that the space allows.
 pub spec fn Space.admits(self, tally: Tally) -> Bool {
   tally.floor() == @most or (tally.floor() < @most and (tally.is_loose() or not @is_exact))

@@ -10,6 +10,7 @@ import ./answer
 import ./category { Category, Change }
 import ./refusal
 import ./tally
+import ./world
 
 pub type Amount = tally.Amount
 
@@ -66,6 +67,20 @@ fn Totals.change(edit self, path: [Text], change: Change) fails Refusal {
 
 // Returns the least and the greatest possible amount at any path, whether or not it's listed.
 pub fn Totals.amount(self, path: [Text]) -> Answer {
+  // The true amount is never outside the bounds, and could be anything within them.
+  claim every amount: Int {
+    @could_be(path, amount) == (result.least() <= amount <= (result.greatest() else amount))
+  } by {
+    world.could_be_is_allowed(@root, path, amount)
+  }
+
+  // It's called stated just when it was, and otherwise deduced just when its bounds meet.
+  claim if @figure(path) is some(figure) {
+    result == :stated(figure)
+  } else {
+    result is not :stated(_) and (result is :deduced(_)) == (result.greatest() == result.least())
+  }
+
   place = @root.locate(path)
   answer.answer_for(place.category.tally, place.room)
 }
@@ -88,3 +103,14 @@ pub fn Totals.children(self, path: [Text]) -> List<Text> {
 pub fn Totals.is_listed(self, path: [Text]) -> Bool { @root.locate(path).is_listed }
 
 pub fn Totals.is_closed(self, path: [Text]) -> Bool { @root.locate(path).category.tally.is_closed }
+
+// The claims above are written in these terms.
+
+// The figure that's stated at a path.
+pub spec fn Totals.figure(self, path: [Text]) -> Amount? { @root.at(path, path.size).tally.stated }
+
+// Whether there's a way to give every category an amount that agrees with all the figures and
+// closed marks, and that has this amount at this path.
+pub spec fn Totals.could_be(self, path: [Text], amount: Int) -> Bool {
+  world.could_be(@root, path, amount)
+}
