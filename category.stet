@@ -82,6 +82,18 @@ pub fn Category.apply(edit self, path: [Text], change: Change) {
   proved require @can_list(path, path.size)
   proved require @at(path, path.size).tally_after(change).is_consistent()
   proved require @space_at(path, path.size).admits(@at(path, path.size).tally_after(change))
+  claim is_edit(old self, self, path, change)
+  claim every other: List<Text> {
+    if change is not :remove_child(_) {
+      is_changed(
+        (old self).at(other, other.size).tally,
+        @at(other, other.size).tally,
+        if other == path { change } else { :list },
+      )
+    }
+  } by {
+    edit_is_local(old self, self, path, change, other)
+  }
 
   spec root = self
   var ancestors = List<Category>(), current = replace(edit self, Category {})
@@ -105,6 +117,7 @@ pub fn Category.apply(edit self, path: [Text], change: Change) {
     }
 
     invariant root.can_list(path, depth)
+    invariant is_edit(root.at(path, depth), current, path[depth..], change)
 
     proof every_category_fits(root, path, depth)
     prove root.space_at(path, depth + 1) == root.space_at(path, depth)
@@ -113,6 +126,7 @@ pub fn Category.apply(edit self, path: [Text], change: Change) {
     parent = ancestors.pop() else panic("each name on the path pushed an ancestor")
     child = replace(edit current, parent)
     current.attach(name, child)
+    prove path[depth..][1..] == path[depth + 1..]
   }
 
   self = current
@@ -185,6 +199,40 @@ spec fn is_detached(before: Category, after: Category, name: Str) -> Bool {
         + 1
         - (if before.children.has(name) { child.loose_count() } else { 0 })
     and identical(after.children.get(name), some(blank))
+    and keeps_siblings(before, after, name)
+}
+
+spec fn keeps_siblings(before: Category, after: Category, name: Str) -> Bool {
+  every other: Text {
+    other == name or identical(after.children.get(other), before.children.get(other))
+  }
+}
+
+// Whether the figure and the closed mark are what this change makes them.
+pub spec fn is_changed(before: Tally, after: Tally, change: Change) -> Bool {
+  after.stated == (if change is :set_figure(stated) { stated } else { before.stated })
+    and after.is_closed
+      == (if change is :set_closed(is_closed) { is_closed } else { before.is_closed })
+}
+
+// Whether one tree is the other with this change at this path, and with no other.
+pub spec fn is_edit(before: Category, after: Category, path: [Text], change: Change) -> Bool {
+  decreases path.size
+
+  if path.first() is some(name) {
+    return after.tally.stated == before.tally.stated
+      and after.tally.is_closed == before.tally.is_closed
+      and after.children.has(name)
+      and keeps_siblings(before, after, name)
+      and is_edit(before.child(name), after.child(name), path[1..], change)
+  }
+
+  is_changed(before.tally, after.tally, change)
+    and if change is :remove_child(name) {
+      not after.children.has(name) and keeps_siblings(before, after, name)
+    } else {
+      identical(after.children, before.children)
+    }
 }
 
 pub proof fn every_category_fits(root: Category, path: [Text], depth: Int) {
@@ -192,4 +240,48 @@ pub proof fn every_category_fits(root: Category, path: [Text], depth: Int) {
   claim root.space_at(path, depth).admits(root.at(path, depth).tally)
 
   if depth > 0 { every_category_fits(root, path, depth - 1) }
+}
+
+// Says what an edit does to the figure and the closed mark at any path, unless it's a removal.
+pub proof fn edit_is_local(
+  before: Category,
+  after: Category,
+  path: [Text],
+  change: Change,
+  other: [Text],
+) {
+  require is_edit(before, after, path, change) and change is not :remove_child(_)
+  claim is_changed(
+    before.at(other, other.size).tally,
+    after.at(other, other.size).tally,
+    if other == path { change } else { :list },
+  )
+
+  edit_at_depth(before, after, path, change, other, other.size)
+}
+
+proof fn edit_at_depth(
+  before: Category,
+  after: Category,
+  path: [Text],
+  change: Change,
+  other: [Text],
+  depth: Int,
+) {
+  require is_edit(before, after, path, change) and change is not :remove_child(_)
+  require 0 <= depth <= other.size
+  claim if depth <= path.size and other[..depth] == path[..depth] {
+    is_edit(before.at(other, depth), after.at(other, depth), path[depth..], change)
+  } else {
+    identical(before.at(other, depth), after.at(other, depth))
+  }
+
+  if depth > 0 {
+    edit_at_depth(before, after, path, change, other, depth - 1)
+    if depth <= path.size {
+      prove path[depth - 1..][1..] == path[depth..]
+      prove (other[..depth] == path[..depth])
+        == (other[..depth - 1] == path[..depth - 1] and other[depth - 1] == path[depth - 1])
+    }
+  }
 }

@@ -24,6 +24,16 @@ pub fn Totals.new() -> Totals { Totals { root: category.blank } }
 
 // States a category's total, or corrects the one that was stated before.
 pub fn Totals.state(edit self, path: [Text], amount: Int) fails Refusal {
+  claim if succeeds { @figure(path) == amount } else { identical(self, old self) }
+  claim @keeps_figures(old self, except: path) and @keeps_marks(old self, except: none)
+
+  // A first figure is never turned away as impossible if it could be the true amount.
+  claim if (old self).figure(path) is none and (old self).could_be(path, amount) {
+    succeeds or fails Refusal { reason: :closed_to(_) | :too_large, .. }
+  } by {
+    world.could_be_is_allowed(old @root, path, amount)
+  }
+
   if amount < 0 { fail Refusal { category: path, reason: :negative } }
   @change(path, :set_figure(amount))
 }
@@ -31,26 +41,44 @@ pub fn Totals.state(edit self, path: [Text], amount: Int) fails Refusal {
 // Takes back a category's figure and returns it, or returns none if it had none. The category stays
 // listed, so its amount becomes unknown and not zero.
 pub fn Totals.withdraw(edit self, path: [Text]) -> ignorable Amount? {
+  claim result == (old self).figure(path) and @figure(path) is none
+  claim @keeps_figures(old self, except: path) and @keeps_marks(old self, except: none)
+
   figure = try @root.locate(path).category.tally.stated
   @root.apply(path, :set_figure(none))
   figure
 }
 
 // Lists a category without giving it a figure. Stating or closing one lists it too.
-pub fn Totals.list(edit self, path: [Text]) fails Refusal { @change(path, :list) }
+pub fn Totals.list(edit self, path: [Text]) fails Refusal {
+  claim succeeds or identical(self, old self)
+  claim @keeps_figures(old self, except: none) and @keeps_marks(old self, except: none)
+
+  @change(path, :list)
+}
 
 // Says that all of a category's children are listed, so that it holds exactly their sum. If it has
 // none, that's zero.
-pub fn Totals.close(edit self, path: [Text]) fails Refusal { @change(path, :set_closed(true)) }
+pub fn Totals.close(edit self, path: [Text]) fails Refusal {
+  claim if succeeds { @is_marked(path) } else { identical(self, old self) }
+  claim @keeps_figures(old self, except: none) and @keeps_marks(old self, except: path)
+
+  @change(path, :set_closed(true))
+}
 
 // Undoes `close`. It does nothing to a category that isn't closed.
 pub fn Totals.reopen(edit self, path: [Text]) {
+  claim not @is_marked(path)
+  claim @keeps_figures(old self, except: none) and @keeps_marks(old self, except: path)
+
   if @is_closed(path) { @root.apply(path, :set_closed(false)) }
 }
 
 // Unlists a category and all that's beneath it, with their figures. A closed parent stays closed,
 // so its other children then have to make up its total. The empty path clears the map.
 pub fn Totals.remove(edit self, path: [Text]) fails Refusal {
+  claim succeeds or identical(self, old self)
+
   name = path.last() else {
     @root = category.blank
     return
@@ -113,4 +141,17 @@ pub spec fn Totals.figure(self, path: [Text]) -> Amount? { @root.at(path, path.s
 // closed marks, and that has this amount at this path.
 pub spec fn Totals.could_be(self, path: [Text], amount: Int) -> Bool {
   world.could_be(@root, path, amount)
+}
+
+// Whether the category at a path is marked as closed.
+pub spec fn Totals.is_marked(self, path: [Text]) -> Bool {
+  @root.at(path, path.size).tally.is_closed
+}
+
+pub spec fn Totals.keeps_figures(self, before: Totals, except: [Text]?) -> Bool {
+  every path: List<Text> { except == path or @figure(path) == before.figure(path) }
+}
+
+pub spec fn Totals.keeps_marks(self, before: Totals, except: [Text]?) -> Bool {
+  every path: List<Text> { except == path or @is_marked(path) == before.is_marked(path) }
 }
