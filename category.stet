@@ -181,7 +181,12 @@ pub spec fn Category.space_at(self, path: [Text], depth: Int) -> Space {
   @space_at(path, depth - 1).below(parent.tally, parent.children.get(path[depth - 1])?.tally)
 }
 
-// Whether that category is listed already, or could be without adding to a closed one.
+// The least that the category at a path can hold.
+pub spec fn Category.least_at(self, path: [Text]) -> Int {
+  @space_at(path, path.size).least(@at(path, path.size).tally)
+}
+
+// Whether the category at this depth is listed already, or could be without adding to a closed one.
 pub spec fn Category.can_list(self, path: [Text], depth: Int) -> Bool {
   if not 0 < depth <= path.size { return true }
   parent = @at(path, depth - 1)
@@ -284,4 +289,69 @@ proof fn edit_at_depth(
         == (other[..depth - 1] == path[..depth - 1] and other[depth - 1] == path[depth - 1])
     }
   }
+}
+
+// Children hold at least their floors, unless one is the only outlet for a known amount.
+pub proof fn children_hold_at_least(root: Category, path: [Text]) {
+  spec parent = root.at(path, path.size)
+  spec is_known = parent.tally.stated is not none or root.space_at(path, path.size).is_exact
+  claim parent.children.keys().sum(name => root.least_at(path + [name]))
+    == if is_known and parent.tally.is_closed and parent.tally.loose_children == 1 {
+      root.least_at(path)
+    } else {
+      parent.tally.beneath
+    }
+
+  category = root.at(path, path.size)
+  space = root.space_at(path, path.size)
+  every_category_fits(root, path, path.size)
+  names = category.children.keys()
+  children = category.children.values()
+  has_one_outlet = (category.tally.stated is not none or space.is_exact)
+    and category.tally.is_closed
+    and category.tally.loose_children == 1
+  spare = if has_one_outlet { root.least_at(path) - category.tally.beneath } else { 0 }
+  prove every i, name in names {
+    root.least_at(path + [name])
+      == children[i].tally.floor() + if children[i].tally.is_loose() { spare } else { 0 }
+  } by {
+    ignores_rest(root, path, name, path.size)
+    prove identical(category.children.get(name), some(children[i]))
+    prove root.space_at(path + [name], path.size + 1)
+      == space.below(category.tally, children[i].tally)
+    prove identical(root.at(path + [name], path.size + 1), children[i])
+    prove category.tally.loose_children >= children[i].tally.loose_count()
+  }
+
+  sum_with_spare(root, path, names, children, spare)
+}
+
+proof fn sum_with_spare(
+  root: Category,
+  path: [Text],
+  names: [Text],
+  children: [Category],
+  spare: Int,
+) {
+  require names.size == children.size
+  require every i, name in names {
+    root.least_at(path + [name])
+      == children[i].tally.floor() + if children[i].tally.is_loose() { spare } else { 0 }
+  }
+
+  claim names.sum(name => root.least_at(path + [name]))
+    == children.sum(child => child.tally.floor())
+      + spare * children.count(child => child.tally.is_loose())
+
+  if names.size > 0 {
+    sum_with_spare(root, path, names[..names.size - 1], children[..names.size - 1], spare)
+  }
+}
+
+proof fn ignores_rest(root: Category, path: [Text], name: Text, depth: Int) {
+  require 0 <= depth <= path.size
+  claim identical(root.at(path + [name], depth), root.at(path, depth))
+  claim root.space_at(path + [name], depth) == root.space_at(path, depth)
+
+  if depth > 0 { ignores_rest(root, path, name, depth - 1) }
 }

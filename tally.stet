@@ -94,6 +94,11 @@ pub spec fn Space.admits(self, tally: Tally) -> Bool {
   tally.floor() == @most or (tally.floor() < @most and (tally.is_loose() or not @is_exact))
 }
 
+// The least that a category with this tally can hold here.
+pub spec fn Space.least(self, tally: Tally) -> Int {
+  if @is_exact { @most } else { tally.floor() }
+}
+
 // Returns the space for a child, which has no tally if it isn't listed.
 pub spec fn Space.below(self, parent: Tally, child: Tally?) -> Space {
   spare = (if parent.stated is some(total) { total } else { @most }) - parent.beneath

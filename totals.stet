@@ -102,6 +102,13 @@ pub fn Totals.amount(self, path: [Text]) -> Answer {
     world.could_be_is_allowed(@root, path, amount)
   }
 
+  // The figures are never impossible, so there's always something within the bounds.
+  claim @could_be(path, result.least()) by {
+    world.could_be_is_allowed(@root, path, result.least())
+  }
+
+  claim result.least() == @least(path)
+
   // It's called stated just when it was, and otherwise deduced just when its bounds meet.
   claim if @figure(path) is some(figure) {
     result == :stated(figure)
@@ -116,6 +123,14 @@ pub fn Totals.amount(self, path: [Text]) -> Answer {
 // Returns how much of a category's amount is left after the least that each child can hold, or none
 // if that amount is only bounded. An amount that's deduced for a child counts as explained.
 pub fn Totals.unexplained(self, path: [Text]) -> Amount? {
+  claim (result is none) == (@amount(path) is :bounded(_, _))
+  claim if result is some(remainder) {
+    remainder
+      == @least(path) - @root.at(path, path.size).children.keys().sum(name => @least(path + [name]))
+  } by {
+    category.children_hold_at_least(@root, path)
+  }
+
   place = @root.locate(path)
   answer.remainder_for(place.category.tally, place.room)
 }
@@ -130,7 +145,11 @@ pub fn Totals.children(self, path: [Text]) -> List<Text> {
 // The empty path is always listed.
 pub fn Totals.is_listed(self, path: [Text]) -> Bool { @root.locate(path).is_listed }
 
-pub fn Totals.is_closed(self, path: [Text]) -> Bool { @root.locate(path).category.tally.is_closed }
+pub fn Totals.is_closed(self, path: [Text]) -> Bool {
+  claim result == @is_marked(path)
+
+  @root.locate(path).category.tally.is_closed
+}
 
 // The claims above are written in these terms.
 
@@ -142,6 +161,9 @@ pub spec fn Totals.figure(self, path: [Text]) -> Amount? { @root.at(path, path.s
 pub spec fn Totals.could_be(self, path: [Text], amount: Int) -> Bool {
   world.could_be(@root, path, amount)
 }
+
+// The least amount that `amount` gives for a path.
+pub spec fn Totals.least(self, path: [Text]) -> Int { @root.least_at(path) }
 
 // Whether the category at a path is marked as closed.
 pub spec fn Totals.is_marked(self, path: [Text]) -> Bool {
