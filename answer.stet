@@ -48,6 +48,8 @@ pub fn answer_for(tally: Tally, room: Room) -> Answer {
 
 // Returns what's left of a known amount after the least that each child can hold.
 pub fn remainder_for(tally: Tally, room: Room) -> Amount? {
+  proved require tally.is_consistent() and room.space().admits(tally)
+
   answer = answer_for(tally, room)
   if answer is :bounded(_, _) { return none }
 

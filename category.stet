@@ -28,6 +28,7 @@ pub fn Category.locate(self, path: [Text]) -> Place {
   claim result.room.space() == @space_at(path, path.size)
   claim result.room.space().admits(result.category.tally)
   claim (result.room.limit is not :closed(_)) == @can_list(path, path.size)
+  claim result.room.limit.is_above(path.size)
   claim if result.is_listed {
     @can_list(path, path.size)
   } else {
@@ -40,6 +41,7 @@ pub fn Category.locate(self, path: [Text]) -> Place {
     invariant place.room.space() == @space_at(path, depth)
     invariant place.room.space().admits(place.category.tally)
     invariant (place.room.limit is not :closed(_)) == @can_list(path, depth)
+    invariant place.room.limit.is_above(depth)
     invariant if place.is_listed {
       @can_list(path, depth)
     } else {
@@ -150,6 +152,7 @@ fn Category.detach(edit self, name: Str) -> Category {
 // Puts a child in place of the blank one that `detach` left.
 fn Category.attach(edit self, name: Str, take child: Category) {
   proved require identical(@children.get(name), some(blank))
+  proved require @tally.beneath + child.tally.floor() <= Int.max_value()
   proved require if @tally.stated is some(total) {
     Space {
       most: total - @tally.beneath,
@@ -175,6 +178,7 @@ pub spec fn Category.at(self, path: [Text], depth: Int) -> Category {
 // The space that the rest of the tree leaves for that category.
 pub spec fn Category.space_at(self, path: [Text], depth: Int) -> Space {
   claim if result.is_exact { result.is_limited }
+  claim result.most <= Int.max_value()
 
   if not 0 < depth <= path.size { return whole_room.space() }
   parent = @at(path, depth - 1)

@@ -34,6 +34,8 @@ Refusal is Shown {
 
 // Fails unless the category at this path can have this tally, given the room that it has.
 pub fn check(path: [Text], tally: Tally, room: Room) fails Refusal {
+  proved require room.limit.is_above(path.size)
+
   floor = tally.floor()
   if misfit(tally.beneath, tally.has_outlet(), floor, is_exact: true) is some(reason) {
     fail Refusal { category: path, reason }

@@ -51,6 +51,8 @@ pub fn Room.inside(self, tally: Tally, depth: Size) -> Room {
 
 // Returns a listed child's part of the room that the children share.
 pub fn Room.for_child(self, parent: Tally, child: Tally) -> Room {
+  proved require child.floor() <= parent.beneath <= @most
+
   Room {
     most: @most - (parent.beneath - child.floor()),
     is_exact: @is_exact and parent.is_closed and parent.loose_children == child.loose_count(),
@@ -60,6 +62,8 @@ pub fn Room.for_child(self, parent: Tally, child: Tally) -> Room {
 
 // Returns the part of the room that's left for a child that isn't listed.
 pub fn Room.for_unlisted(self, parent: Tally, depth: Size) -> Room {
+  proved require parent.beneath <= @most
+
   if parent.is_closed {
     return Room { most: 0, is_exact: false, limit: :closed(depth) }
   }
@@ -68,6 +72,14 @@ pub fn Room.for_unlisted(self, parent: Tally, depth: Size) -> Room {
 }
 
 // The rest of this file is only for claims.
+
+// Whether the limit comes from an ancestor of the category at this depth, if it comes from any.
+pub spec fn Limit.is_above(self, depth: Int) -> Bool {
+  match self {
+    :unlimited => true
+    :total(level) | :closed(level) => level < depth
+  }
+}
 
 // The amounts beneath the category are within its total, and can add up to it.
 pub spec fn Tally.is_consistent(self) -> Bool {

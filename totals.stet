@@ -6,6 +6,8 @@
 
 pub module
 
+must only panic explicitly
+
 import ./answer
 import ./category { Category, Change }
 import ./refusal
