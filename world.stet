@@ -1,8 +1,9 @@
 // What the answers mean. This module is only for claims.
 //
-// A world is one way that the true amounts could be. The functions down to `could_be` are the
-// definition, and use only the figures, the closed marks and the lists of children. The rest proves
-// that the arithmetic on tallies finds just the amounts that some world has.
+// A world is one way that the true amounts could be. Its definition uses only the figures, the
+// closed marks and the lists of children, and none of the sums that the code keeps.
+
+part proofs/world
 
 import ./category { Category, blank, every_category_fits }
 import ./tally { Space }
@@ -37,218 +38,4 @@ pub spec fn could_be(root: Category, path: [Text], amount: Int) -> Bool {
   any world: World {
     agrees(world, root) and has_amount(world, root, path, amount)
   }
-}
-
-pub proof fn could_be_is_allowed(root: Category, path: [Text], amount: Int) {
-  claim could_be(root, path, amount) == is_allowed(root, path, amount)
-
-  if is_allowed(root, path, amount) { is_tight(root, path, amount) }
-  prove every world: World {
-    if agrees(world, root) and has_amount(world, root, path, amount) {
-      is_allowed(root, path, amount)
-    }
-  } by {
-    is_sound(root, world, path, amount)
-  }
-}
-
-// Whether the tallies and the space around them allow this amount at a path.
-pub spec fn is_allowed(root: Category, path: [Text], amount: Int) -> Bool {
-  root.at(path, path.size).tally.allows(amount) and root.space_at(path, path.size).allows(amount)
-}
-
-// No world has an amount that isn't allowed.
-proof fn is_sound(root: Category, world: World, path: [Text], amount: Int) {
-  require agrees(world, root) and has_amount(world, root, path, amount)
-  claim is_allowed(root, path, amount)
-
-  tally_is_sound(world, root)
-  is_sound_from(root, world, path, 0, amount)
-}
-
-proof fn is_sound_from(root: Category, world: World, path: [Text], depth: Int, amount: Int) {
-  require 0 <= depth <= path.size
-  require agrees(world, root.at(path, depth)) and root.space_at(path, depth).allows(world.amount)
-  require has_amount(world, root.at(path, depth), path[depth..], amount)
-  claim is_allowed(root, path, amount)
-  decreases path.size - depth
-
-  category = root.at(path, depth)
-  tally_is_sound(world, category)
-  if depth < path.size {
-    prove path[depth..][1..] == path[depth + 1..]
-    if category.children.position(path[depth]) is some(i) {
-      siblings_are_sound(world, category, i)
-      prove identical(category.children.values()[i], root.at(path, depth + 1))
-      prove root.space_at(path, depth + 1).allows(world.parts[i].amount)
-      is_sound_from(root, world.parts[i], path, depth + 1, amount)
-    } else {
-      prove root.space_at(path, depth + 1).allows(amount)
-      below_unlisted(root, path, depth + 1, amount)
-    }
-  }
-}
-
-// Everything below a category that isn't listed has the same space as it does.
-proof fn below_unlisted(root: Category, path: [Text], depth: Int, amount: Int) {
-  require 0 <= depth <= path.size
-  require identical(root.at(path, depth), blank) and not root.space_at(path, depth).is_exact
-  claim identical(root.at(path, path.size), blank)
-  claim root.space_at(path, path.size) == root.space_at(path, depth)
-  decreases path.size - depth
-
-  if depth < path.size { below_unlisted(root, path, depth + 1, amount) }
-}
-
-proof fn tally_is_sound(world: World, category: Category) {
-  require agrees(world, category)
-  claim category.tally.allows(world.amount)
-  claim world.parts.sum(part => part.amount) >= category.tally.beneath
-
-  children = category.children.values()
-  prove every i, part in world.parts { children[i].tally.allows(part.amount) } by {
-    tally_is_sound(part, children[i])
-  }
-
-  sum_is_allowed(world.parts, children)
-}
-
-proof fn siblings_are_sound(world: World, category: Category, i: Int) {
-  require agrees(world, category) and 0 <= i < world.parts.size
-
-  spec child = category.children.values()[i].tally
-  spec others = world.parts.sum(part => part.amount) - world.parts[i].amount
-  claim world.parts[i].amount >= 0
-  claim others >= category.tally.beneath - child.floor()
-  claim if category.tally.loose_children == child.loose_count() {
-    others == category.tally.beneath - child.floor()
-  }
-
-  children = category.children.values()
-  prove every j, part in world.parts { children[j].tally.allows(part.amount) } by {
-    tally_is_sound(part, children[j])
-  }
-
-  sum_is_allowed(world.parts.without(i), children.without(i))
-}
-
-proof fn sum_is_allowed(parts: [World], children: [Category]) {
-  require parts.size == children.size
-  require every i, part in parts { children[i].tally.allows(part.amount) }
-
-  spec floors = children.sum(child => child.tally.floor())
-  claim parts.sum(part => part.amount) >= floors
-  claim if children.count(child => child.tally.is_loose()) == 0 {
-    parts.sum(part => part.amount) == floors
-  }
-}
-
-// Some world has each amount that's allowed.
-proof fn is_tight(root: Category, path: [Text], amount: Int) {
-  require is_allowed(root, path, amount)
-  claim could_be(root, path, amount)
-
-  world = example_from(root, path, 0, amount)
-  prove agrees(world, root) and has_amount(world, root, path, amount)
-}
-
-// Builds a world for the category at this depth, which has the amount at the end of the path.
-spec fn example_from(root: Category, path: [Text], depth: Int, amount: Int) -> World {
-  require 0 <= depth <= path.size and is_allowed(root, path, amount)
-  claim agrees(result, root.at(path, depth)) and root.space_at(path, depth).allows(result.amount)
-  claim has_amount(result, root.at(path, depth), path[depth..], amount)
-  decreases path.size - depth
-
-  category = root.at(path, depth)
-  if depth == path.size { return example(category, amount) }
-
-  space = root.space_at(path, depth)
-  proof every_category_fits(root, path, depth)
-  prove path[depth..][1..] == path[depth + 1..]
-  i = category.children.position(path[depth]) else {
-    proof below_unlisted(root, path, depth + 1, amount)
-    if category.tally.is_closed { return example(category, total_for(category, space, 0)) }
-    return example(category, total_for(category, space, amount))
-  }
-
-  prove identical(category.children.values()[i], root.at(path, depth + 1))
-  part = example_from(root, path, depth + 1, amount)
-  proof tally_is_sound(part, root.at(path, depth + 1))
-  extra = part.amount - root.at(path, depth + 1).tally.floor()
-  example_with(category, total_for(category, space, extra), i, part)
-}
-
-// Picks an amount for a category that has to hold this much more than its children's floors.
-spec fn total_for(category: Category, space: Space, extra: Int) -> Int {
-  if not category.tally.is_loose() { return category.tally.floor() }
-  if space.is_exact { space.most } else { category.tally.beneath + extra }
-}
-
-// Builds a world in which the category holds this amount. What the children's floors leave is
-// unlisted, or if the category is closed, goes to a loose child.
-spec fn example(category: Category, amount: Int) -> World {
-  require category.tally.allows(amount)
-  claim agrees(result, category) and result.amount == amount
-  claim category.tally.is_closed or result.unlisted() == amount - category.tally.beneath
-
-  children = category.children.values()
-  parts = least_parts(category, children.size)
-  spare = amount - category.tally.beneath
-  if category.tally.is_closed and children.find_where(child => child.tally.is_loose()) is some(i) {
-    return World {
-      amount,
-      parts: parts.with_item_at(
-        i,
-        example(category.children.value_at(i), children[i].tally.floor() + spare),
-      ),
-    }
-  }
-
-  World { amount, parts }
-}
-
-// The same, with one child's part given.
-spec fn example_with(category: Category, amount: Int, i: Int, part: World) -> World {
-  require 0 <= i < category.children.size and agrees(part, category.children.values()[i])
-
-  spec given = category.children.values()[i].tally
-  spec spare = amount - (category.tally.beneath - given.floor() + part.amount)
-
-  require category.tally.allows(amount) and spare >= 0
-  require spare == 0
-    or not category.tally.is_closed
-    or category.tally.loose_children != given.loose_count()
-
-  claim agrees(result, category) and result.amount == amount and result.parts[i] == part
-
-  children = category.children.values()
-  parts = least_parts(category, children.size).with_item_at(i, part)
-  if category.tally.is_closed
-      and children.without(i).find_where(child => child.tally.is_loose()) is some(k) {
-    j = if k < i { k } else { k + 1 }
-    left = amount - parts.sum(each => each.amount)
-    return World {
-      amount,
-      parts: parts.with_item_at(j, example(children[j], children[j].tally.floor() + left)),
-    }
-  }
-
-  World { amount, parts }
-}
-
-// Builds a part for each of the first few children, in which it holds its floor.
-spec fn least_parts(category: Category, count: Int) -> List<World> {
-  require 0 <= count <= category.children.size
-  claim result.size == count
-  claim every i, part in result {
-    agrees(part, category.children.value_at(i))
-      and part.amount == category.children.value_at(i).tally.floor()
-  }
-
-  claim result.sum(part => part.amount)
-    == category.children.values()[..count].sum(child => child.tally.floor())
-
-  if count == 0 { return [] }
-  child = category.children.value_at(count - 1)
-  least_parts(category, count - 1) + [example(child, child.tally.floor())]
 }
