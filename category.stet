@@ -41,9 +41,6 @@ pub fn Category.locate(self, path: [Text]) -> Place {
   for depth, name in path {
     invariant identical(place.category, @at(path, depth))
     invariant place.room.space() == @space_at(path, depth)
-    invariant place.room.space().admits(place.category.tally)
-    invariant (place.room.limit is not :closed(_)) == @can_list(path, depth)
-    invariant place.room.limit.is_above(depth)
     invariant if place.is_listed {
       @can_list(path, depth)
     } else {

@@ -105,9 +105,7 @@ pub fn Totals.amount(self, path: [Text]) -> Answer {
   }
 
   // The figures are never impossible, so there's always something within the bounds.
-  claim @could_be(path, result.least()) by {
-    world.could_be_is_allowed(@root, path, result.least())
-  }
+  claim @could_be(path, result.least())
 
   claim result.least() == @least(path)
 

@@ -43,14 +43,7 @@ proof fn edit_at_depth(
     identical(before.at(other, depth), after.at(other, depth))
   }
 
-  if depth > 0 {
-    edit_at_depth(before, after, path, change, other, depth - 1)
-    if depth <= path.size {
-      prove path[depth - 1..][1..] == path[depth..]
-      prove (other[..depth] == path[..depth])
-        == (other[..depth - 1] == path[..depth - 1] and other[depth - 1] == path[depth - 1])
-    }
-  }
+  if depth > 0 { edit_at_depth(before, after, path, change, other, depth - 1) }
 }
 
 // Children hold at least their floors, unless one is the only outlet for a known amount.
@@ -78,11 +71,6 @@ pub proof fn children_hold_at_least(root: Category, path: [Text]) {
       == children[i].tally.floor() + if children[i].tally.is_loose() { spare } else { 0 }
   } by {
     ignores_rest(root, path, name, path.size)
-    prove identical(category.children.get(name), some(children[i]))
-    prove root.space_at(path + [name], path.size + 1)
-      == space.below(category.tally, children[i].tally)
-    prove identical(root.at(path + [name], path.size + 1), children[i])
-    prove category.tally.loose_children >= children[i].tally.loose_count()
   }
 
   sum_with_spare(root, path, names, children, spare)

@@ -39,28 +39,24 @@ proof fn is_sound_from(root: Category, world: World, path: [Text], depth: Int, a
   category = root.at(path, depth)
   tally_is_sound(world, category)
   if depth < path.size {
-    prove path[depth..][1..] == path[depth + 1..]
     if category.children.position(path[depth]) is some(i) {
       siblings_are_sound(world, category, i)
-      prove identical(category.children.values()[i], root.at(path, depth + 1))
-      prove root.space_at(path, depth + 1).allows(world.parts[i].amount)
       is_sound_from(root, world.parts[i], path, depth + 1, amount)
     } else {
-      prove root.space_at(path, depth + 1).allows(amount)
-      below_unlisted(root, path, depth + 1, amount)
+      below_unlisted(root, path, depth + 1)
     }
   }
 }
 
 // Everything below a category that isn't listed has the same space as it does.
-proof fn below_unlisted(root: Category, path: [Text], depth: Int, amount: Int) {
+proof fn below_unlisted(root: Category, path: [Text], depth: Int) {
   require 0 <= depth <= path.size
   require identical(root.at(path, depth), blank) and not root.space_at(path, depth).is_exact
   claim identical(root.at(path, path.size), blank)
   claim root.space_at(path, path.size) == root.space_at(path, depth)
   decreases path.size - depth
 
-  if depth < path.size { below_unlisted(root, path, depth + 1, amount) }
+  if depth < path.size { below_unlisted(root, path, depth + 1) }
 }
 
 proof fn tally_is_sound(world: World, category: Category) {
@@ -92,6 +88,7 @@ proof fn siblings_are_sound(world: World, category: Category, i: Int) {
     tally_is_sound(part, children[j])
   }
 
+  // The siblings obey the same law as a whole list of children does.
   sum_is_allowed(world.parts.without(i), children.without(i))
 }
 
@@ -129,7 +126,7 @@ spec fn example_from(root: Category, path: [Text], depth: Int, amount: Int) -> W
   proof every_category_fits(root, path, depth)
   prove path[depth..][1..] == path[depth + 1..]
   i = category.children.position(path[depth]) else {
-    proof below_unlisted(root, path, depth + 1, amount)
+    proof below_unlisted(root, path, depth + 1)
     if category.tally.is_closed { return example(category, total_for(category, space, 0)) }
     return example(category, total_for(category, space, amount))
   }
