@@ -7,7 +7,7 @@
 
 ## Rules that must always hold
 1. The amounts beneath a category never exceed its total, and those beneath a closed category can always add up to it.
-2. An edit that makes the figures impossible is refused with the category named, and changes nothing. An edit that leaves them possible is accepted.
+2. An edit that makes the figures impossible is refused with the category named, and changes nothing. Any other is accepted, unless it adds a child to a closed category or the sum outgrows an Int.
 3. The least and greatest amounts are exact: the true amount is never outside them, and each of them could be the true amount.
 4. An amount is called deduced only when its bounds meet, and stated only when someone stated it.
 5. Withdrawing or correcting a figure leaves nothing behind that rested on it, and changes no other figure.
