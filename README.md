@@ -28,7 +28,7 @@ fn main() {
 demo/main.stet is a longer program, which prints the whole tree as figures arrive.
 
 ## Calls
-A path is a list of names from the top down. Names are compared exactly, and can hold any text. To read one from a line, write `path: List<Text> = line.split('/').list()`.
+A path is a list of names from the top down. Names are compared exactly, and can hold any text. To read one from a line, write `line.split('/').map(name => copy name)`.
 
 | Call | What it does |
 |-|-|
@@ -65,7 +65,7 @@ Each edit has to leave the figures possible. To correct several that hold each o
 - A remainder is the category's amount less its children's least amounts, and there is one unless the amount is only bounded.
 - A refused edit changes nothing. `state`, `withdraw`, `list`, `close` and `reopen` change no figure or closed mark but the one that they name.
 - A category's first figure is accepted if it's within the bounds, unless it's refused as `:closed_to` or `:too_large`.
-- No arithmetic overflows, and no index is out of range.
+- No arithmetic on amounts overflows, and no index is out of range.
 
 world.stet defines what it means to agree with the figures.
 
