@@ -73,6 +73,8 @@ test "answers and refusals can be printed" {
     == "a: the amounts beneath it would fall 2 short of its total"
   expect "{Refusal { category: ["a"], reason: :closed_to("b") }}"
     == "a: it's closed, and doesn't list b"
+  expect "{Refusal { category: [], reason: :too_large }}"
+    == "the whole map: the figures would add up to more than 9223372036854775807"
 }
 
 // A closed total of 100, of which the north has 30 and the south hasn't reported.

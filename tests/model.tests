@@ -2,7 +2,7 @@
 // question by trying every amount.
 
 import random
-import totals { Answer, Refusal, Totals }
+import totals { Answer, Reason, Refusal, Totals }
 
 // There are few paths and figures, so that steps often meet.
 const paths: List<List<Text>> = [
@@ -18,7 +18,7 @@ const paths: List<List<Text>> = [
 ]
 
 type Pick = Int where 0 <= it <= 8
-type Figure = Int where 0 <= it <= 4
+type Figure = Int where -1 <= it <= 4
 
 type Step =
   | state(Pick, Figure)
@@ -43,6 +43,10 @@ fn sums(left: u64, right: u64) -> u64 {
   }
 
   if all > any_amount { (all & any_amount) | only(huge) } else { all }
+}
+
+fn members(amounts: u64) -> List<Int> {
+  List.filled_by(huge + 1, amount => amount).filter(amount => (amounts & only(amount)) != 0)
 }
 
 type Facts { figure: Int? = none, is_closed: Bool = false }
@@ -75,15 +79,26 @@ fn Model.amounts(self, path: [Text], probe: [Text], allowed: u64) -> u64 {
 
 fn Model.is_possible(self, path: [Text]) -> Bool { @amounts(path, path, any_amount) != 0 }
 
-fn Model.list(edit self, path: [Text]) fails Closed {
+// Says how far an impossible figure is from anything that the category could hold without it.
+fn Model.misfit(self, path: [Text]) -> Reason {
+  figure = @facts(path).figure else panic("only a figure can be impossible")
+  var model = self
+  model.listed[path].figure = none
+  possible = members(model.amounts(path, path, any_amount))
+  nearest = possible.min_by(amount => (amount - figure).abs()) else panic("a child is impossible")
+  if nearest > figure { :exceeded(nearest - figure) } else { :short(figure - nearest) }
+}
+
+fn Model.list(edit self, path: [Text]) fails Refusal {
   for size in 1..=path.size {
     if @listed.has(path[..size]) { continue }
-    if @facts(path[..size - 1]).is_closed { fail Closed { category: path[..size - 1] } }
+    if @facts(path[..size - 1]).is_closed {
+      fail Refusal { category: path[..size - 1], reason: :closed_to(path[size - 1]) }
+    }
+
     @listed[path[..size]] = Facts {}
   }
 }
-
-data Closed { category: List<Text> }
 
 fn Model.answer(self, path: [Text]) -> Answer {
   if @facts(path).figure is some(figure) { return :stated(figure) }
@@ -108,19 +123,23 @@ fn Model.unexplained(self, path: [Text]) -> Int? {
   answer.least() - @children(path).sum(child => @answer(child).least())
 }
 
-// Takes a step, or else returns the deepest category that it would make impossible.
-fn Model.take_step(edit self, step: Step) -> List<Text>? {
+// Takes a step, or else refuses it and names the deepest category that it would make impossible.
+fn Model.take_step(edit self, step: Step) -> Refusal? {
   var next = self
-  next.record(step) catch e { return e.category }
+  next.record(step) catch refusal { return refusal }
   broken = next.listed.keys().filter(path => not next.is_possible(path))
-  if broken.max_by(path => path.size) is some(deepest) { return deepest }
+  if broken.max_by(path => path.size) is some(deepest) {
+    return Refusal { category: deepest, reason: next.misfit(deepest) }
+  }
+
   self = next
   none
 }
 
-fn Model.record(edit self, step: Step) fails Closed {
+fn Model.record(edit self, step: Step) fails Refusal {
   match step {
     :state(pick, figure) => {
+      if figure < 0 { fail Refusal { category: paths[pick], reason: :negative } }
       @list(paths[pick])
       @listed[paths[pick]].figure = figure
     }
@@ -147,15 +166,15 @@ fn take_step(edit totals: Totals, step: Step) fails Refusal {
   }
 }
 
-fn refused_at(edit totals: Totals, step: Step) -> List<Text>? {
-  take_step(edit totals, step) catch refusal { return refusal.category }
+fn refusal_of(edit totals: Totals, step: Step) -> Refusal? {
+  take_step(edit totals, step) catch refusal { return refusal }
   none
 }
 
 fn compare(steps: [Step]) {
   var totals = Totals.new(), model = Model.new()
   for step in steps {
-    expect refused_at(edit totals, step) == model.take_step(step)
+    expect refusal_of(edit totals, step) == model.take_step(step)
 
     for path in paths {
       expect totals.amount(path) == model.answer(path)
