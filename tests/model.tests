@@ -5,7 +5,7 @@ import random
 import totals { Answer, Reason, Refusal, Totals }
 
 // There are few paths and figures, so that steps often meet.
-const paths: List<List<Text>> = [
+const few_paths: List<List<Text>> = [
   [],
   ["a"],
   ["b"],
@@ -20,15 +20,10 @@ const paths: List<List<Text>> = [
 type Pick = Int where 0 <= it <= 8
 type Figure = Int where -1 <= it <= 4
 
-type Step =
-  | state(Pick, Figure)
-  | withdraw(Pick)
-  | list(Pick)
-  | close(Pick)
-  | reopen(Pick)
-  | remove(Pick)
+type Action = state(Figure) | withdraw | list | close | reopen | remove
+data Step { action: Action, path: List<Text> }
 
-// Stands for every amount that's more than the figures on the five leaves could add up to.
+// Stands for every amount that's more than the figures on five leaves could add up to.
 const huge = 21
 
 // A set of amounts has a bit for each.
@@ -50,9 +45,13 @@ fn members(amounts: u64) -> List<Int> {
 }
 
 type Facts { figure: Int? = none, is_closed: Bool = false }
-type Model { listed: Map<List<Text>, Facts> }
 
-fn Model.new() -> Model { Model { listed: Map.of_pairs([(List<Text>(), Facts {})]) } }
+// The model counts in units, so that a search of a few amounts can check figures of any size.
+type Model { listed: Map<List<Text>, Facts>, unit: Int }
+
+fn Model.new(unit: Int) -> Model {
+  Model { listed: Map.of_pairs([(List<Text>(), Facts {})]), unit }
+}
 
 fn is_within(path: [Text], top: [Text]) -> Bool { path.first_items(top.size) == top }
 
@@ -86,7 +85,8 @@ fn Model.misfit(self, path: [Text]) -> Reason {
   model.listed[path].figure = none
   possible = members(model.amounts(path, path, any_amount))
   nearest = possible.min_by(amount => (amount - figure).abs()) else panic("a child is impossible")
-  if nearest > figure { :exceeded(nearest - figure) } else { :short(figure - nearest) }
+  gap = (nearest - figure).abs() * @unit
+  if nearest > figure { :exceeded(gap) } else { :short(gap) }
 }
 
 fn Model.list(edit self, path: [Text]) fails Refusal {
@@ -101,7 +101,7 @@ fn Model.list(edit self, path: [Text]) fails Refusal {
 }
 
 fn Model.answer(self, path: [Text]) -> Answer {
-  if @facts(path).figure is some(figure) { return :stated(figure) }
+  if @facts(path).figure is some(figure) { return :stated(figure * @unit) }
 
   var model = self
   model.list(path) catch _ { return :deduced(0) }
@@ -112,8 +112,9 @@ fn Model.answer(self, path: [Text]) -> Answer {
 
   match possible {
     [] => panic("the model only keeps possible facts")
-    [amount] => :deduced(amount)
-    [least, .., greatest] => :bounded(least, if greatest == huge { none } else { greatest })
+    [amount] => :deduced(amount * @unit)
+    [least, .., greatest] =>
+      :bounded(least * @unit, if greatest == huge { none } else { greatest * @unit })
   }
 }
 
@@ -132,49 +133,55 @@ fn Model.take_step(edit self, step: Step) -> Refusal? {
     return Refusal { category: deepest, reason: next.misfit(deepest) }
   }
 
+  if members(next.amounts([], [], any_amount))[0] > Int.max_value() / @unit {
+    return Refusal { category: [], reason: :too_large }
+  }
+
   self = next
   none
 }
 
 fn Model.record(edit self, step: Step) fails Refusal {
-  match step {
-    :state(pick, figure) => {
-      if figure < 0 { fail Refusal { category: paths[pick], reason: :negative } }
-      @list(paths[pick])
-      @listed[paths[pick]].figure = figure
+  path = step.path
+  match step.action {
+    :state(figure) => {
+      if figure < 0 { fail Refusal { category: path, reason: :negative } }
+      @list(path)
+      @listed[path].figure = figure
     }
-    :withdraw(pick) => if edit @listed.get(paths[pick]) is some(facts) { facts.figure = none }
-    :list(pick) => @list(paths[pick])
-    :close(pick) => {
-      @list(paths[pick])
-      @listed[paths[pick]].is_closed = true
+    :withdraw => if edit @listed.get(path) is some(facts) { facts.figure = none }
+    :list => @list(path)
+    :close => {
+      @list(path)
+      @listed[path].is_closed = true
     }
-    :reopen(pick) => if edit @listed.get(paths[pick]) is some(facts) { facts.is_closed = false }
-    :remove(0) => self = Model.new()
-    :remove(pick) => @listed.retain((path, _) => not is_within(path, paths[pick]))
+    :reopen => if edit @listed.get(path) is some(facts) { facts.is_closed = false }
+    :remove if path.is_empty() => self = Model.new(@unit)
+    :remove => @listed.retain((other, _) => not is_within(other, path))
   }
 }
 
-fn take_step(edit totals: Totals, step: Step) fails Refusal {
-  match step {
-    :state(pick, figure) => totals.state(paths[pick], figure)
-    :withdraw(pick) => _ = totals.withdraw(paths[pick])
-    :list(pick) => totals.list(paths[pick])
-    :close(pick) => totals.close(paths[pick])
-    :reopen(pick) => totals.reopen(paths[pick])
-    :remove(pick) => totals.remove(paths[pick])
+fn take_step(edit totals: Totals, step: Step, unit: Int) fails Refusal {
+  match step.action {
+    :state(figure) => totals.state(step.path, figure * unit)
+    :withdraw => _ = totals.withdraw(step.path)
+    :list => totals.list(step.path)
+    :close => totals.close(step.path)
+    :reopen => totals.reopen(step.path)
+    :remove => totals.remove(step.path)
   }
 }
 
-fn refusal_of(edit totals: Totals, step: Step) -> Refusal? {
-  take_step(edit totals, step) catch refusal { return refusal }
+fn refusal_of(edit totals: Totals, step: Step, unit: Int) -> Refusal? {
+  take_step(edit totals, step, unit) catch refusal { return refusal }
   none
 }
 
-fn compare(steps: [Step]) {
-  var totals = Totals.new(), model = Model.new()
+// Takes each step in both, and then reads all of these paths from both.
+fn compare(steps: [Step], paths: [List<Text>], unit: Int = 1) {
+  var totals = Totals.new(), model = Model.new(unit)
   for step in steps {
-    expect refusal_of(edit totals, step) == model.take_step(step)
+    expect refusal_of(edit totals, step, unit) == model.take_step(step)
 
     for path in paths {
       expect totals.amount(path) == model.answer(path)
@@ -186,25 +193,63 @@ fn compare(steps: [Step]) {
   }
 }
 
-test "it agrees with a search of every amount" (steps: List<Step>) { compare(steps) }
+test "it agrees with a search of every amount" (steps: List<(Action, Pick)>) {
+  compare(steps.map(((action, pick)) => Step { action, path: few_paths[pick] }), few_paths)
+}
 
-// Generated steps seldom close a category that has unknown children, so these runs list some first.
-test "it agrees on trees with many closed categories" {
-  var rng = random.new(each(0..100)), steps = List<Step>()
-  for pick in 0..paths.size {
-    if rng.below(3) > 0 { steps.push(:list(pick)) }
+// Generated steps seldom close a category that has unknown children, so these list some first.
+// The first of the paths is the empty one, which they never remove.
+fn random_steps(edit rng: random.Rng, paths: [List<Text>]) -> List<Step> {
+  var steps = List<Step>()
+  for path in paths {
+    if rng.below(3) > 0 { steps.push(Step { action: :list, path }) }
   }
 
   for _ in 0..25 {
     pick = rng.below(paths.size)
-    steps.push(match rng.below(10) {
-      0..=3 => :state(pick, rng.below(5))
-      4..=6 => :close(pick)
-      7 => :withdraw(pick)
-      8 => :reopen(pick)
-      else => :remove(max(pick, 1))
-    })
+    action: Action = match rng.below(10) {
+      0..=3 => :state(rng.below(5))
+      4..=6 => :close
+      7 => :withdraw
+      8 => :reopen
+      else => :remove
+    }
+
+    steps.push(Step { action, path: paths[if action is :remove { max(pick, 1) } else { pick }] })
   }
 
-  compare(steps)
+  steps
+}
+
+test "it agrees on trees with many closed categories" {
+  var rng = random.new(each(0..100))
+  compare(random_steps(edit rng, few_paths), few_paths)
+}
+
+// Seven divides the largest Int, so seven of the second unit fit exactly, and eight don't.
+test "it agrees on large figures, and on which of them are too large" {
+  unit = each(1_000_003, Int.max_value() / 7, Int.max_value() / 4)
+  var rng = random.new(each(100..130))
+  compare(random_steps(edit rng, few_paths), few_paths, unit)
+}
+
+// Returns the paths of a tree with at most five leaves. Each branch grows from an earlier path, and
+// there are only two names, so that a name recurs at other depths and on other branches.
+fn random_paths(edit rng: random.Rng) -> List<List<Text>> {
+  var paths: List<List<Text>> = [[]]
+  for _ in 0..5 {
+    var path = copy paths[rng.below(paths.size)]
+    for _ in 0..=rng.below(4) {
+      path.push(if rng.below(2) == 0 { "a" } else { "b" })
+      paths.push_unique(path)
+    }
+  }
+
+  paths
+}
+
+test "it agrees on deep trees of many shapes" {
+  var rng = random.new(each(0..40))
+  paths = random_paths(edit rng)
+  compare(random_steps(edit rng, paths), paths, unit: 10_007)
 }
