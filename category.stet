@@ -31,6 +31,7 @@ pub fn Category.locate(self, path: [Text]) -> Place {
   claim result.room.space().admits(result.category.tally)
   claim (result.room.limit is not :closed(_)) == @can_list(path, path.size)
   claim result.room.limit.is_above(path.size)
+  claim result.is_listed == @lists(path, path.size)
   claim if result.is_listed {
     @can_list(path, path.size)
   } else {
@@ -41,6 +42,7 @@ pub fn Category.locate(self, path: [Text]) -> Place {
   for depth, name in path {
     invariant identical(place.category, @at(path, depth))
     invariant place.room.space() == @space_at(path, depth)
+    invariant place.is_listed == @lists(path, depth)
     invariant if place.is_listed {
       @can_list(path, depth)
     } else {
@@ -172,6 +174,11 @@ pub spec fn Category.child(self, name: Str) -> Category { @children.get(name) el
 // The category that the first `depth` names of a path lead to.
 pub spec fn Category.at(self, path: [Text], depth: Int) -> Category {
   if 0 < depth <= path.size { @at(path, depth - 1).child(path[depth - 1]) } else { self }
+}
+
+// Whether that category is listed. The root always is.
+pub spec fn Category.lists(self, path: [Text], depth: Int) -> Bool {
+  if 0 < depth <= path.size { @at(path, depth - 1).children.has(path[depth - 1]) }
 }
 
 // The space that the rest of the tree leaves for that category.

@@ -22,7 +22,14 @@ pub type Refusal = refusal.Refusal
 
 pub type Totals { root: Category }
 
-pub fn Totals.new() -> Totals { Totals { root: category.blank } }
+pub fn Totals.new() -> Totals {
+  claim every path: List<Text> { result.has_nothing_at(path) } by {
+    category.blank_is_blank_throughout(path, path.size)
+    category.blank_is_blank_throughout(path, path.size - 1)
+  }
+
+  Totals { root: category.blank }
+}
 
 // States a category's total, or corrects the one that was stated before.
 pub fn Totals.state(edit self, path: [Text], amount: Int) fails Refusal {
@@ -137,13 +144,24 @@ pub fn Totals.unexplained(self, path: [Text]) -> Amount? {
 
 // Returns the names of a category's listed children, sorted by their bytes.
 pub fn Totals.children(self, path: [Text]) -> List<Text> {
+  // It has each listed child once, in order, and nothing else.
+  claim every name: Text { result.has(name) == @lists(path + [name]) } by {
+    category.ignores_rest(@root, path, name, path.size)
+  }
+
+  claim every i in 1..result.size { result[i - 1] < result[i] }
+
   var names = @root.locate(path).category.children.keys()
   names.sort()
   names
 }
 
 // The empty path is always listed.
-pub fn Totals.is_listed(self, path: [Text]) -> Bool { @root.locate(path).is_listed }
+pub fn Totals.is_listed(self, path: [Text]) -> Bool {
+  claim result == @lists(path)
+
+  @root.locate(path).is_listed
+}
 
 pub fn Totals.is_closed(self, path: [Text]) -> Bool {
   claim result == @is_marked(path)
@@ -168,6 +186,14 @@ pub spec fn Totals.least(self, path: [Text]) -> Int { @root.least_at(path) }
 // Whether the category at a path is marked as closed.
 pub spec fn Totals.is_marked(self, path: [Text]) -> Bool {
   @root.at(path, path.size).tally.is_closed
+}
+
+// Whether the category at a path is listed.
+pub spec fn Totals.lists(self, path: [Text]) -> Bool { @root.lists(path, path.size) }
+
+// Whether a path has no figure and no closed mark, and isn't listed unless it's the empty one.
+pub spec fn Totals.has_nothing_at(self, path: [Text]) -> Bool {
+  @figure(path) is none and not @is_marked(path) and @lists(path) == (path.size == 0)
 }
 
 pub spec fn Totals.keeps_figures(self, before: Totals, except: [Text]?) -> Bool {

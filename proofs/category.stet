@@ -46,6 +46,12 @@ proof fn edit_at_depth(
   if depth > 0 { edit_at_depth(before, after, path, change, other, depth - 1) }
 }
 
+pub proof fn blank_is_blank_throughout(path: [Text], depth: Int) {
+  claim identical(blank.at(path, depth), blank)
+
+  if 0 < depth <= path.size { blank_is_blank_throughout(path, depth - 1) }
+}
+
 // Children hold at least their floors, unless one is the only outlet for a known amount.
 pub proof fn children_hold_at_least(root: Category, path: [Text]) {
   spec parent = root.at(path, path.size)
@@ -98,7 +104,7 @@ proof fn sum_with_spare(
   }
 }
 
-proof fn ignores_rest(root: Category, path: [Text], name: Text, depth: Int) {
+pub proof fn ignores_rest(root: Category, path: [Text], name: Text, depth: Int) {
   require 0 <= depth <= path.size
   claim identical(root.at(path + [name], depth), root.at(path, depth))
   claim root.space_at(path + [name], depth) == root.space_at(path, depth)
