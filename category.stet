@@ -86,15 +86,7 @@ pub fn Category.apply(edit self, path: [Text], change: Change) {
   proved require @at(path, path.size).tally_after(change).is_consistent()
   proved require @space_at(path, path.size).admits(@at(path, path.size).tally_after(change))
   claim is_edit(old self, self, path, change)
-  claim every other: List<Text> {
-    if change is not :remove_child(_) {
-      is_changed(
-        (old self).at(other, other.size).tally,
-        @at(other, other.size).tally,
-        if other == path { change } else { :list },
-      )
-    }
-  } by {
+  claim every other: List<Text> { is_edit_at(old self, self, path, change, other) } by {
     edit_is_local(old self, self, path, change, other)
   }
 
@@ -228,6 +220,34 @@ pub spec fn is_changed(before: Tally, after: Tally, change: Change) -> Bool {
   after.stated == (if change is :set_figure(stated) { stated } else { before.stated })
     and after.is_closed
       == (if change is :set_closed(is_closed) { is_closed } else { before.is_closed })
+}
+
+// Whether the figure, the closed mark and the listing at `other` are what an edit makes them.
+pub spec fn is_edit_at(
+  before: Category,
+  after: Category,
+  path: [Text],
+  change: Change,
+  other: [Text],
+) -> Bool {
+  if removes(path, change, other, other.size) {
+    return identical(after.at(other, other.size), blank) and not after.lists(other, other.size)
+  }
+
+  after.lists(other, other.size) == (before.lists(other, other.size) or other.is_prefix_of(path))
+    and is_changed(
+      before.at(other, other.size).tally,
+      after.at(other, other.size).tally,
+      if other == path { change } else { :list },
+    )
+}
+
+// Whether an edit removes the category that the first `depth` names of `other` lead to.
+spec fn removes(path: [Text], change: Change, other: [Text], depth: Int) -> Bool {
+  change is :remove_child(name)
+    and path.size < depth <= other.size
+    and path.is_prefix_of(other)
+    and other[path.size] == name
 }
 
 // Whether one tree is the other with this change at this path, and with no other.

@@ -35,6 +35,7 @@ pub fn Totals.new() -> Totals {
 pub fn Totals.state(edit self, path: [Text], amount: Int) fails Refusal {
   claim if succeeds { @figure(path) == amount } else { identical(self, old self) }
   claim @keeps_figures(old self, except: path) and @keeps_marks(old self, except: none)
+  claim if succeeds { @also_lists(old self, path) }
 
   // A first figure is never turned away as impossible if it could be the true amount.
   claim if (old self).figure(path) is none and (old self).could_be(path, amount) {
@@ -52,6 +53,9 @@ pub fn Totals.state(edit self, path: [Text], amount: Int) fails Refusal {
 pub fn Totals.withdraw(edit self, path: [Text]) -> ignorable Amount? {
   claim result == (old self).figure(path) and @figure(path) is none
   claim @keeps_figures(old self, except: path) and @keeps_marks(old self, except: none)
+  claim every other: List<Text> { @lists(other) == (old self).lists(other) } by {
+    category.unlisted_is_blank(old @root, other, path)
+  }
 
   figure = try @root.locate(path).category.tally.stated
   @root.apply(path, :set_figure(none))
@@ -62,6 +66,7 @@ pub fn Totals.withdraw(edit self, path: [Text]) -> ignorable Amount? {
 pub fn Totals.list(edit self, path: [Text]) fails Refusal {
   claim succeeds or identical(self, old self)
   claim @keeps_figures(old self, except: none) and @keeps_marks(old self, except: none)
+  claim if succeeds { @also_lists(old self, path) }
 
   @change(path, :list)
 }
@@ -71,6 +76,7 @@ pub fn Totals.list(edit self, path: [Text]) fails Refusal {
 pub fn Totals.close(edit self, path: [Text]) fails Refusal {
   claim if succeeds { @is_marked(path) } else { identical(self, old self) }
   claim @keeps_figures(old self, except: none) and @keeps_marks(old self, except: path)
+  claim if succeeds { @also_lists(old self, path) }
 
   @change(path, :set_closed(true))
 }
@@ -79,6 +85,9 @@ pub fn Totals.close(edit self, path: [Text]) fails Refusal {
 pub fn Totals.reopen(edit self, path: [Text]) {
   claim not @is_marked(path)
   claim @keeps_figures(old self, except: none) and @keeps_marks(old self, except: path)
+  claim every other: List<Text> { @lists(other) == (old self).lists(other) } by {
+    category.unlisted_is_blank(old @root, other, path)
+  }
 
   if @is_closed(path) { @root.apply(path, :set_closed(false)) }
 }
@@ -87,6 +96,19 @@ pub fn Totals.reopen(edit self, path: [Text]) {
 // so its other children then have to make up its total. The empty path clears the map.
 pub fn Totals.remove(edit self, path: [Text]) fails Refusal {
   claim succeeds or identical(self, old self)
+
+  // Nothing is left at the path or beneath it, and nothing changes anywhere else.
+  claim every other: List<Text> {
+    if succeeds and path.is_prefix_of(other) { @has_nothing_at(other) }
+  } by {
+    category.unlisted_is_blank(old @root, path, other)
+    category.blank_is_blank_throughout(other, other.size)
+    category.blank_is_blank_throughout(other, other.size - 1)
+  }
+
+  claim every other: List<Text> { path.is_prefix_of(other) or @is_same_at(old self, other) } by {
+    category.unlisted_is_blank(old @root, other, path)
+  }
 
   name = path.last() else {
     @root = category.blank
@@ -202,4 +224,17 @@ pub spec fn Totals.keeps_figures(self, before: Totals, except: [Text]?) -> Bool 
 
 pub spec fn Totals.keeps_marks(self, before: Totals, except: [Text]?) -> Bool {
   every path: List<Text> { except == path or @is_marked(path) == before.is_marked(path) }
+}
+
+// Whether just this path and its ancestors have been added to what was listed.
+pub spec fn Totals.also_lists(self, before: Totals, path: [Text]) -> Bool {
+  every other: List<Text> {
+    @lists(other) == (before.lists(other) or other.is_prefix_of(path))
+  }
+}
+
+pub spec fn Totals.is_same_at(self, before: Totals, path: [Text]) -> Bool {
+  @figure(path) == before.figure(path)
+    and @is_marked(path) == before.is_marked(path)
+    and @lists(path) == before.lists(path)
 }

@@ -9,7 +9,7 @@ pub proof fn every_category_fits(root: Category, path: [Text], depth: Int) {
   if depth > 0 { every_category_fits(root, path, depth - 1) }
 }
 
-// Says what an edit does to the figure and the closed mark at any path, unless it's a removal.
+// Says what an edit does at any path.
 pub proof fn edit_is_local(
   before: Category,
   after: Category,
@@ -17,12 +17,8 @@ pub proof fn edit_is_local(
   change: Change,
   other: [Text],
 ) {
-  require is_edit(before, after, path, change) and change is not :remove_child(_)
-  claim is_changed(
-    before.at(other, other.size).tally,
-    after.at(other, other.size).tally,
-    if other == path { change } else { :list },
-  )
+  require is_edit(before, after, path, change)
+  claim is_edit_at(before, after, path, change, other)
 
   edit_at_depth(before, after, path, change, other, other.size)
 }
@@ -35,15 +31,48 @@ proof fn edit_at_depth(
   other: [Text],
   depth: Int,
 ) {
-  require is_edit(before, after, path, change) and change is not :remove_child(_)
+  require is_edit(before, after, path, change)
   require 0 <= depth <= other.size
   claim if depth <= path.size and other[..depth] == path[..depth] {
     is_edit(before.at(other, depth), after.at(other, depth), path[depth..], change)
+      and after.lists(other, depth)
+  } else if removes(path, change, other, depth) {
+    identical(after.at(other, depth), blank) and not after.lists(other, depth)
   } else {
     identical(before.at(other, depth), after.at(other, depth))
+      and after.lists(other, depth) == before.lists(other, depth)
   }
 
   if depth > 0 { edit_at_depth(before, after, path, change, other, depth - 1) }
+}
+
+// A path has the same categories as a longer one, as far as it goes.
+pub proof fn prefix_agrees(root: Category, prefix: [Text], path: [Text], depth: Int) {
+  require prefix.is_prefix_of(path) and 0 <= depth <= prefix.size
+  claim identical(root.at(prefix, depth), root.at(path, depth))
+  claim root.lists(prefix, depth) == root.lists(path, depth)
+
+  if depth > 0 { prefix_agrees(root, prefix, path, depth - 1) }
+}
+
+// Nothing is known at or beneath a category that isn't listed, so a listed one's ancestors are too.
+pub proof fn unlisted_is_blank(root: Category, prefix: [Text], path: [Text]) {
+  claim if prefix.is_prefix_of(path) and not root.lists(prefix, prefix.size) {
+    identical(root.at(path, path.size), blank) and not root.lists(path, path.size)
+  }
+
+  if prefix.is_prefix_of(path) and not root.lists(prefix, prefix.size) {
+    prefix_agrees(root, prefix, path, prefix.size)
+    stays_unlisted(root, path, prefix.size)
+  }
+}
+
+proof fn stays_unlisted(root: Category, path: [Text], depth: Int) {
+  require 0 <= depth <= path.size and not root.lists(path, depth)
+  claim identical(root.at(path, path.size), blank) and not root.lists(path, path.size)
+  decreases path.size - depth
+
+  if depth < path.size { stays_unlisted(root, path, depth + 1) }
 }
 
 pub proof fn blank_is_blank_throughout(path: [Text], depth: Int) {
