@@ -3,7 +3,7 @@
 
 part proofs/category
 
-import ./tally { Amount, Room, Space, Tally, whole_room }
+import ./tally { Amount, Limit, Room, Space, Tally, whole_room }
 
 pub type Category {
   pub readonly tally: Tally = Tally {},
@@ -31,6 +31,7 @@ pub fn Category.locate(self, path: [Text]) -> Place {
   claim result.room.space().admits(result.category.tally)
   claim (result.room.limit is not :closed(_)) == @can_list(path, path.size)
   claim result.room.limit.is_above(path.size)
+  claim @is_limit(result.room.limit, path, path.size)
   claim result.is_listed == @lists(path, path.size)
   claim if result.is_listed {
     @can_list(path, path.size)
@@ -42,6 +43,7 @@ pub fn Category.locate(self, path: [Text]) -> Place {
   for depth, name in path {
     invariant identical(place.category, @at(path, depth))
     invariant place.room.space() == @space_at(path, depth)
+    invariant @is_limit(place.room.limit, path, depth)
     invariant place.is_listed == @lists(path, depth)
     invariant if place.is_listed {
       @can_list(path, depth)
@@ -194,6 +196,26 @@ pub spec fn Category.can_list(self, path: [Text], depth: Int) -> Bool {
   parent = @at(path, depth - 1)
   @can_list(path, depth - 1)
     and (parent.children.has(path[depth - 1]) or not parent.tally.is_closed)
+}
+
+// Whether this is what limits the category at this depth: a closed ancestor that doesn't list the
+// next name on the path, or else the nearest total.
+pub spec fn Category.is_limit(self, limit: Limit, path: [Text], depth: Int) -> Bool {
+  match limit {
+    :unlimited => @can_list(path, depth) and @has_no_figures(path, 0, depth)
+    :total(level) => level < depth
+      and @can_list(path, depth)
+      and @at(path, level).tally.stated is not none
+      and @has_no_figures(path, level + 1, depth)
+    :closed(level) => level < depth
+      and not @can_list(path, depth)
+      and @at(path, level).tally.is_closed
+      and not @lists(path, level + 1)
+  }
+}
+
+pub spec fn Category.has_no_figures(self, path: [Text], start: Int, end: Int) -> Bool {
+  every depth in start..end { @at(path, depth).tally.stated is none }
 }
 
 spec fn is_detached(before: Category, after: Category, name: Str) -> Bool {

@@ -10,6 +10,7 @@ must only panic explicitly
 
 import ./answer
 import ./category { Category, Change }
+import ./proposal { Proposal }
 import ./refusal
 import ./tally
 import ./world
@@ -36,6 +37,9 @@ pub fn Totals.state(edit self, path: [Text], amount: Int) fails Refusal {
   claim if succeeds { @figure(path) == amount } else { identical(self, old self) }
   claim @keeps_figures(old self, except: path) and @keeps_marks(old self, except: none)
   claim if succeeds { @also_lists(old self, path) }
+
+  // A figure or a correction is accepted just when it leaves the figures possible.
+  claim succeeds == (amount >= 0 and (old self).propose(path, :set_figure(amount)).is_acceptable())
 
   // A first figure is never turned away as impossible if it could be the true amount.
   claim if (old self).figure(path) is none and (old self).could_be(path, amount) {
@@ -67,6 +71,7 @@ pub fn Totals.list(edit self, path: [Text]) fails Refusal {
   claim succeeds or identical(self, old self)
   claim @keeps_figures(old self, except: none) and @keeps_marks(old self, except: none)
   claim if succeeds { @also_lists(old self, path) }
+  claim succeeds == (old self).propose(path, :list).is_acceptable()
 
   @change(path, :list)
 }
@@ -77,6 +82,7 @@ pub fn Totals.close(edit self, path: [Text]) fails Refusal {
   claim if succeeds { @is_marked(path) } else { identical(self, old self) }
   claim @keeps_figures(old self, except: none) and @keeps_marks(old self, except: path)
   claim if succeeds { @also_lists(old self, path) }
+  claim succeeds == (old self).propose(path, :set_closed(true)).is_acceptable()
 
   @change(path, :set_closed(true))
 }
@@ -96,6 +102,11 @@ pub fn Totals.reopen(edit self, path: [Text]) {
 // so its other children then have to make up its total. The empty path clears the map.
 pub fn Totals.remove(edit self, path: [Text]) fails Refusal {
   claim succeeds or identical(self, old self)
+  claim if path.last() is some(name) and (old self).lists(path) {
+    succeeds == (old self).propose(path[..path.size - 1], :remove_child(name)).is_acceptable()
+  } else {
+    succeeds
+  }
 
   // Nothing is left at the path or beneath it, and nothing changes anywhere else.
   claim every other: List<Text> {
@@ -120,6 +131,7 @@ pub fn Totals.remove(edit self, path: [Text]) fails Refusal {
 
 fn Totals.change(edit self, path: [Text], change: Change) fails Refusal {
   place = @root.locate(path)
+  proof proposal.check_is_right(@root, path, change, place.room)
   refusal.check(path, place.category.tally_after(change), place.room)
   @root.apply(path, change)
 }
@@ -200,6 +212,11 @@ pub spec fn Totals.figure(self, path: [Text]) -> Amount? { @root.at(path, path.s
 // closed marks, and that has this amount at this path.
 pub spec fn Totals.could_be(self, path: [Text], amount: Int) -> Bool {
   world.could_be(@root, path, amount)
+}
+
+// An edit that's yet to be made. proposal.stet says when one is acceptable.
+spec fn Totals.propose(self, path: [Text], change: Change) -> Proposal {
+  Proposal { root: @root, path, change }
 }
 
 // The least amount that `amount` gives for a path.

@@ -31,7 +31,7 @@ pub spec fn has_amount(world: World, category: Category, path: [Text], amount: I
   world.parts.get(i) is some(part) and has_amount(part, category.child(name), path[1..], amount)
 }
 
-spec fn World.unlisted(self) -> Int { @amount - @parts.sum(part => part.amount) }
+pub spec fn World.unlisted(self) -> Int { @amount - @parts.sum(part => part.amount) }
 
 // Whether some world that agrees with the whole tree has this amount at a path.
 pub spec fn could_be(root: Category, path: [Text], amount: Int) -> Bool {

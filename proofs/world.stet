@@ -59,7 +59,7 @@ proof fn below_unlisted(root: Category, path: [Text], depth: Int) {
   if depth < path.size { below_unlisted(root, path, depth + 1) }
 }
 
-proof fn tally_is_sound(world: World, category: Category) {
+pub proof fn tally_is_sound(world: World, category: Category) {
   require agrees(world, category)
   claim category.tally.allows(world.amount)
   claim world.parts.sum(part => part.amount) >= category.tally.beneath
@@ -92,7 +92,7 @@ proof fn siblings_are_sound(world: World, category: Category, i: Int) {
   sum_is_allowed(world.parts.without(i), children.without(i))
 }
 
-proof fn sum_is_allowed(parts: [World], children: [Category]) {
+pub proof fn sum_is_allowed(parts: [World], children: [Category]) {
   require parts.size == children.size
   require every i, part in parts { children[i].tally.allows(part.amount) }
 
@@ -146,7 +146,7 @@ spec fn total_for(category: Category, space: Space, extra: Int) -> Int {
 
 // Builds a world in which the category holds this amount. What the children's floors leave is
 // unlisted, or if the category is closed, goes to a loose child.
-spec fn example(category: Category, amount: Int) -> World {
+pub spec fn example(category: Category, amount: Int) -> World {
   require category.tally.allows(amount)
   claim agrees(result, category) and result.amount == amount
   claim category.tally.is_closed or result.unlisted() == amount - category.tally.beneath

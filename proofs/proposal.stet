@@ -1,0 +1,212 @@
+// Proves that `refusal.check`, which sees one tally and its room, judges an edit as worlds do.
+
+part of proposal
+
+pub proof fn check_is_right(root: Category, path: [Text], change: Change, room: Room) {
+  require room.space() == root.space_at(path, path.size)
+    and root.is_limit(room.limit, path, path.size)
+
+  spec proposal = Proposal { root, path, change }
+  spec tally = root.at(path, path.size).tally_after(change)
+  claim (refusal.check(path, tally, room) succeeds) == proposal.is_acceptable()
+
+  p = Proposal { root, path, change }
+  t = root.at(path, path.size).tally_after(change)
+  tally_after_is_right(root, path, change)
+  acceptable_fits(p)
+  if root.can_list(path, path.size) {
+    if t.is_consistent() and room.space().admits(t) {
+      fits_above(p, path.size)
+    } else {
+      match room.limit {
+        :unlimited => gap_is_passed_up(p, 0, path.size)
+        :total(depth) => {
+          gap_is_passed_up(p, depth + 1, path.size)
+          gap_of_child(p, depth)
+        }
+        :closed(_) => {}
+      }
+    }
+  }
+}
+
+// These say what each tally on the path would be, in arithmetic that can't overflow.
+
+spec fn Proposal.beneath(self, depth: Int) -> Int {
+  claim result >= 0
+  decreases @path.size - depth
+
+  others = @untouched(depth).sum(child => child.tally.floor())
+  if depth >= @path.size { return others }
+  others + if @figure(depth + 1) is some(figure) { figure } else { @beneath(depth + 1) }
+}
+
+spec fn Proposal.has_outlet(self, depth: Int) -> Bool {
+  decreases @path.size - depth
+
+  not @is_closed(depth)
+    or @untouched(depth).count(child => child.tally.is_loose()) > 0
+    or (depth < @path.size and @figure(depth + 1) is none and @has_outlet(depth + 1))
+}
+
+spec fn Proposal.floor(self, depth: Int) -> Int {
+  if @figure(depth) is some(figure) { figure } else { @beneath(depth) }
+}
+
+spec fn Proposal.is_loose(self, depth: Int) -> Bool {
+  @figure(depth) is none and @has_outlet(depth)
+}
+
+// Whether what's beneath a category could add up to this amount.
+spec fn Proposal.reaches(self, depth: Int, amount: Int) -> Bool {
+  amount == @beneath(depth) or (amount > @beneath(depth) and @has_outlet(depth))
+}
+
+// Whether each figure on the path, from this depth down, could be reached.
+spec fn Proposal.fits_from(self, top: Int) -> Bool {
+  every depth in top..=@path.size { @reaches(depth, @floor(depth)) }
+}
+
+// How far a category's floor would be below the most that the rest of the tree leaves for it.
+spec fn Proposal.gap(self, depth: Int) -> Int { @root.space_at(@path, depth).most - @floor(depth) }
+
+// Whether that gap could be filled, or wouldn't have to be.
+spec fn Proposal.may_have_gap(self, depth: Int) -> Bool {
+  @is_loose(depth) or not @root.space_at(@path, depth).is_exact
+}
+
+spec fn Proposal.is_admitted(self, depth: Int) -> Bool {
+  @gap(depth) == 0 or (@gap(depth) > 0 and @may_have_gap(depth))
+}
+
+proof fn tally_after_is_right(root: Category, path: [Text], change: Change) {
+  spec proposal = Proposal { root, path, change }
+  spec tally = root.at(path, path.size).tally_after(change)
+  claim tally.stated == proposal.figure(path.size)
+  claim tally.beneath == proposal.beneath(path.size)
+  claim tally.has_outlet() == proposal.has_outlet(path.size)
+
+  if change is :remove_child(name) { siblings_add_up(root.at(path, path.size), name) }
+}
+
+proof fn siblings_add_up(category: Category, name: Str) {
+  spec named = category.child(name).tally
+  claim children_but(category, name).sum(child => child.tally.floor())
+    == category.tally.beneath - named.floor()
+  claim children_but(category, name).count(child => child.tally.is_loose())
+    == category.tally.loose_children
+      - if category.children.has(name) { named.loose_count() } else { 0 }
+}
+
+// A child's gap is its parent's, unless the parent has a figure, and then it's that figure's.
+proof fn gap_of_child(proposal: Proposal, depth: Int) {
+  require 0 <= depth < proposal.path.size
+    and proposal.root.can_list(proposal.path, proposal.path.size)
+  claim if proposal.figure(depth) is some(total) {
+    proposal.gap(depth + 1) == total - proposal.beneath(depth)
+      and proposal.may_have_gap(depth + 1) == proposal.has_outlet(depth)
+  } else {
+    proposal.gap(depth + 1) == proposal.gap(depth)
+      and proposal.may_have_gap(depth + 1) == proposal.may_have_gap(depth)
+  }
+
+  can_list_above(proposal.root, proposal.path, depth + 1)
+  siblings_add_up(proposal.root.at(proposal.path, depth), proposal.path[depth])
+}
+
+proof fn can_list_above(root: Category, path: [Text], depth: Int) {
+  require 0 <= depth <= path.size and root.can_list(path, path.size)
+  claim root.can_list(path, depth)
+  decreases path.size - depth
+
+  if depth < path.size { can_list_above(root, path, depth + 1) }
+}
+
+proof fn gap_is_passed_up(proposal: Proposal, top: Int, depth: Int) {
+  require 0 <= top <= depth <= proposal.path.size
+    and proposal.root.can_list(proposal.path, proposal.path.size)
+  require every level in top..depth { proposal.root.at(proposal.path, level).tally.stated is none }
+  claim proposal.gap(top) == proposal.gap(depth)
+  claim proposal.may_have_gap(top) == proposal.may_have_gap(depth)
+
+  if top < depth {
+    gap_of_child(proposal, depth - 1)
+    gap_is_passed_up(proposal, top, depth - 1)
+  }
+}
+
+// If the edited category fits its room, then so does each one above it.
+proof fn fits_above(proposal: Proposal, depth: Int) {
+  require 0 <= depth <= proposal.path.size
+    and proposal.root.can_list(proposal.path, proposal.path.size)
+  require proposal.fits_from(depth) and proposal.is_admitted(depth)
+  claim proposal.fits_from(0) and proposal.is_admitted(0)
+
+  if depth > 0 {
+    gap_of_child(proposal, depth - 1)
+    every_category_fits(proposal.root, proposal.path, depth - 1)
+    fits_above(proposal, depth - 1)
+  }
+}
+
+proof fn acceptable_fits(proposal: Proposal) {
+  claim (any world: World { proposal.agrees(world) and world.amount <= Int.max_value() })
+    == (proposal.fits_from(0) and proposal.floor(0) <= Int.max_value())
+
+  prove every world: World {
+    if proposal.agrees(world) { proposal.fits_from(0) and proposal.floor(0) <= world.amount }
+  } by {
+    is_reached(proposal, world, 0)
+  }
+
+  if proposal.fits_from(0) {
+    world = example_beneath(proposal, 0, proposal.floor(0))
+    prove proposal.agrees(world)
+  }
+}
+
+// No world has an amount that the tallies wouldn't reach.
+proof fn is_reached(proposal: Proposal, world: World, depth: Int) {
+  require 0 <= depth <= proposal.path.size and proposal.agrees_beneath(world, depth)
+  claim proposal.reaches(depth, world.amount) and proposal.fits_from(depth + 1)
+  decreases proposal.path.size - depth
+
+  others = proposal.untouched(depth)
+  parts = world.parts[..others.size]
+  prove every i, part in parts { others[i].tally.allows(part.amount) } by {
+    tally_is_sound(part, others[i])
+  }
+
+  sum_is_allowed(parts, others)
+  if depth < proposal.path.size { is_reached(proposal, world.parts[others.size], depth + 1) }
+}
+
+// Builds a world with any amount that the tallies would reach. What's spare is unlisted, or if the
+// category is closed, goes to a loose child.
+spec fn example_beneath(proposal: Proposal, depth: Int, amount: Int) -> World {
+  require 0 <= depth <= proposal.path.size
+  require proposal.reaches(depth, amount) and proposal.fits_from(depth + 1)
+  claim proposal.agrees_beneath(result, depth) and result.amount == amount
+  decreases proposal.path.size - depth
+
+  others = proposal.untouched(depth)
+  spare = if proposal.is_closed(depth) { amount - proposal.beneath(depth) } else { 0 }
+  if depth == proposal.path.size { return World { amount, parts: example_parts(others, spare) } }
+
+  extra = if proposal.is_loose(depth + 1) { spare } else { 0 }
+  part = example_beneath(proposal, depth + 1, proposal.floor(depth + 1) + extra)
+  World { amount, parts: example_parts(others, spare - extra) + [part] }
+}
+
+// Builds a part for each child, which together hold this much more than their floors.
+spec fn example_parts(children: [Category], spare: Int) -> List<World> {
+  require spare == 0 or (spare > 0 and children.count(child => child.tally.is_loose()) > 0)
+  claim result.size == children.size
+  claim every i, child in children { agrees(result[i], child) }
+  claim result.sum(part => part.amount) == children.sum(child => child.tally.floor()) + spare
+
+  last = children.last() else return []
+  extra = if last.tally.is_loose() { spare } else { 0 }
+  example_parts(children[..children.size - 1], spare - extra)
+    + [example(last, last.tally.floor() + extra)]
+}
