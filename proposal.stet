@@ -1,4 +1,5 @@
-// What it means for an edit to be possible. This module is only for claims.
+// What it means for an edit to be possible, and for a refusal to be true. This module is only for
+// claims.
 //
 // An impossible tree can't be built, so a proposal reads the tree as it stands and says what would
 // differ along the edit's path. Like world.stet, it uses only the figures, the closed marks and the
@@ -6,8 +7,8 @@
 
 part proofs/proposal
 
-import ./category { Category, Change, every_category_fits }
-import ./refusal
+import ./category { Category, Change, blank, every_category_fits }
+import ./refusal { Refusal }
 import ./tally { Amount, Room }
 import ./world { World, agrees, example, tally_is_sound, sum_is_allowed }
 
@@ -19,6 +20,44 @@ pub spec data Proposal { root: Category, path: List<Text>, change: Change }
 pub spec fn Proposal.is_acceptable(self) -> Bool {
   @root.can_list(@path, @path.size)
     and any world: World { @agrees(world) and world.amount <= Int.max_value() }
+}
+
+// Whether all that a refusal says of the edit is true. A total is only blamed if everything beneath
+// it would be possible, so it's the deepest one that would be broken.
+pub spec fn Proposal.is_explained_by(self, refusal: Refusal) -> Bool {
+  depth = refusal.category.size
+  if not refusal.category.is_prefix_of(@path) { return false }
+  if refusal.reason is not :closed_to(_) and not @root.can_list(@path, @path.size) { return false }
+
+  match refusal.reason {
+    :negative => false
+    :exceeded(excess) =>
+      excess > 0 and @figure(depth) is some(total) and @is_least_beneath(depth, total + excess)
+    :short(shortfall) => shortfall > 0
+      and @is_closed(depth)
+      and @figure(depth) is some(total)
+      and @is_greatest_beneath(depth, total - shortfall)
+    :closed_to(name) =>
+      @path.get(depth) == name and @is_closed(depth) and not @root.lists(@path, depth + 1)
+    :too_large => depth == 0 and (any world: World { @agrees(world) }) and every world: World {
+      if @agrees(world) { world.amount > Int.max_value() }
+    }
+  }
+}
+
+// Whether this is the least that the amounts beneath a category could add up to.
+spec fn Proposal.is_least_beneath(self, depth: Int, amount: Int) -> Bool {
+  (any world: World { @agrees_beneath(world, depth) and world.amount == amount })
+    and every world: World {
+      if @agrees_beneath(world, depth) { world.amount >= amount }
+    }
+}
+
+spec fn Proposal.is_greatest_beneath(self, depth: Int, amount: Int) -> Bool {
+  (any world: World { @agrees_beneath(world, depth) and world.amount == amount })
+    and every world: World {
+      if @agrees_beneath(world, depth) { world.amount <= amount }
+    }
 }
 
 // Whether the world would agree with the whole tree after the edit.

@@ -40,6 +40,13 @@ pub fn Totals.state(edit self, path: [Text], amount: Int) fails Refusal {
 
   // A figure or a correction is accepted just when it leaves the figures possible.
   claim succeeds == (amount >= 0 and (old self).propose(path, :set_figure(amount)).is_acceptable())
+  claim if fails refusal {
+    if amount < 0 {
+      refusal.category == path and refusal.reason is :negative
+    } else {
+      (old self).propose(path, :set_figure(amount)).is_explained_by(refusal)
+    }
+  }
 
   // A first figure is never turned away as impossible if it could be the true amount.
   claim if (old self).figure(path) is none and (old self).could_be(path, amount) {
@@ -72,6 +79,7 @@ pub fn Totals.list(edit self, path: [Text]) fails Refusal {
   claim @keeps_figures(old self, except: none) and @keeps_marks(old self, except: none)
   claim if succeeds { @also_lists(old self, path) }
   claim succeeds == (old self).propose(path, :list).is_acceptable()
+  claim if fails refusal { (old self).propose(path, :list).is_explained_by(refusal) }
 
   @change(path, :list)
 }
@@ -83,6 +91,9 @@ pub fn Totals.close(edit self, path: [Text]) fails Refusal {
   claim @keeps_figures(old self, except: none) and @keeps_marks(old self, except: path)
   claim if succeeds { @also_lists(old self, path) }
   claim succeeds == (old self).propose(path, :set_closed(true)).is_acceptable()
+  claim if fails refusal {
+    (old self).propose(path, :set_closed(true)).is_explained_by(refusal)
+  }
 
   @change(path, :set_closed(true))
 }
@@ -106,6 +117,11 @@ pub fn Totals.remove(edit self, path: [Text]) fails Refusal {
     succeeds == (old self).propose(path[..path.size - 1], :remove_child(name)).is_acceptable()
   } else {
     succeeds
+  }
+
+  claim if fails refusal {
+    path.last() is some(name)
+      and (old self).propose(path[..path.size - 1], :remove_child(name)).is_explained_by(refusal)
   }
 
   // Nothing is left at the path or beneath it, and nothing changes anywhere else.

@@ -9,24 +9,24 @@ pub proof fn check_is_right(root: Category, path: [Text], change: Change, room: 
   spec proposal = Proposal { root, path, change }
   spec tally = root.at(path, path.size).tally_after(change)
   claim (refusal.check(path, tally, room) succeeds) == proposal.is_acceptable()
+  claim if refusal.check(path, tally, room) fails given { proposal.is_explained_by(given) }
 
-  p = Proposal { root, path, change }
-  t = root.at(path, path.size).tally_after(change)
+  edited = Proposal { root, path, change }
+  after = root.at(path, path.size).tally_after(change)
   tally_after_is_right(root, path, change)
-  acceptable_fits(p)
-  if root.can_list(path, path.size) {
-    if t.is_consistent() and room.space().admits(t) {
-      fits_above(p, path.size)
-    } else {
-      match room.limit {
-        :unlimited => gap_is_passed_up(p, 0, path.size)
-        :total(depth) => {
-          gap_is_passed_up(p, depth + 1, path.size)
-          gap_of_child(p, depth)
-        }
-        :closed(_) => {}
-      }
-    }
+  acceptable_fits(edited)
+  if room.limit is :closed(_) {
+    unlistable_is_blank(root, path, path.size)
+  } else if not after.is_consistent() {
+    beneath_is_bounded(edited, path.size)
+  } else if room.space().admits(after) {
+    fits_above(edited, path.size)
+  } else if room.limit is :total(depth) {
+    gap_is_passed_up(edited, depth + 1, path.size)
+    gap_of_child(edited, depth)
+    beneath_is_bounded(edited, depth)
+  } else {
+    gap_is_passed_up(edited, 0, path.size)
   }
 }
 
@@ -122,6 +122,13 @@ proof fn can_list_above(root: Category, path: [Text], depth: Int) {
   if depth < path.size { can_list_above(root, path, depth + 1) }
 }
 
+proof fn unlistable_is_blank(root: Category, path: [Text], depth: Int) {
+  require 0 <= depth <= path.size and not root.can_list(path, depth)
+  claim identical(root.at(path, depth), blank)
+
+  if not root.can_list(path, depth - 1) { unlistable_is_blank(root, path, depth - 1) }
+}
+
 proof fn gap_is_passed_up(proposal: Proposal, top: Int, depth: Int) {
   require 0 <= top <= depth <= proposal.path.size
     and proposal.root.can_list(proposal.path, proposal.path.size)
@@ -150,6 +157,11 @@ proof fn fits_above(proposal: Proposal, depth: Int) {
 }
 
 proof fn acceptable_fits(proposal: Proposal) {
+  claim (any world: World { proposal.agrees(world) }) == proposal.fits_from(0)
+  claim every world: World {
+    if proposal.agrees(world) { proposal.floor(0) <= world.amount }
+  }
+
   claim (any world: World { proposal.agrees(world) and world.amount <= Int.max_value() })
     == (proposal.fits_from(0) and proposal.floor(0) <= Int.max_value())
 
@@ -162,6 +174,20 @@ proof fn acceptable_fits(proposal: Proposal) {
   if proposal.fits_from(0) {
     world = example_beneath(proposal, 0, proposal.floor(0))
     prove proposal.agrees(world)
+  }
+}
+
+proof fn beneath_is_bounded(proposal: Proposal, depth: Int) {
+  require 0 <= depth <= proposal.path.size and proposal.fits_from(depth + 1)
+  claim proposal.is_least_beneath(depth, proposal.beneath(depth))
+  claim proposal.has_outlet(depth) or proposal.is_greatest_beneath(depth, proposal.beneath(depth))
+
+  least = example_beneath(proposal, depth, proposal.beneath(depth))
+  prove proposal.agrees_beneath(least, depth)
+  prove every world: World {
+    if proposal.agrees_beneath(world, depth) { proposal.reaches(depth, world.amount) }
+  } by {
+    is_reached(proposal, world, depth)
   }
 }
 
