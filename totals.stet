@@ -6,7 +6,9 @@
 
 pub module
 
-must only panic explicitly
+// A claim says nothing about a call that doesn't return, so these rule such calls out.
+must not panic
+must terminate
 
 import ./answer
 import ./category { Category, Change }
@@ -154,6 +156,9 @@ fn Totals.change(edit self, path: [Text], change: Change) fails Refusal {
 
 // Returns the least and the greatest possible amount at any path, whether or not it's listed.
 pub fn Totals.amount(self, path: [Text]) -> Answer {
+  claim never panics
+  claim terminates
+
   // The true amount is never outside the bounds, and could be anything within them.
   claim every amount: Int {
     @could_be(path, amount) == (result.least() <= amount <= (result.greatest() else amount))
