@@ -50,6 +50,9 @@ pub fn Totals.state(edit self, path: [Text], amount: Int) fails Refusal {
     }
   }
 
+  // A report that arrives twice is never turned away.
+  claim if (old self).figure(path) == amount { succeeds }
+
   // A first figure is never turned away as impossible if it could be the true amount.
   claim if (old self).figure(path) is none and (old self).could_be(path, amount) {
     succeeds or fails Refusal { reason: :closed_to(_) | :too_large, .. }
@@ -82,6 +85,9 @@ pub fn Totals.list(edit self, path: [Text]) fails Refusal {
   claim if succeeds { @also_lists(old self, path) }
   claim succeeds == (old self).propose(path, :list).is_acceptable()
   claim if fails refusal { (old self).propose(path, :list).is_explained_by(refusal) }
+
+  // A name alone can't contradict a figure.
+  claim succeeds or fails Refusal { reason: :closed_to(_), .. }
 
   @change(path, :list)
 }
@@ -124,6 +130,11 @@ pub fn Totals.remove(edit self, path: [Text]) fails Refusal {
   claim if fails refusal {
     path.last() is some(name)
       and (old self).propose(path[..path.size - 1], :remove_child(name)).is_explained_by(refusal)
+  }
+
+  // Only a closed parent can keep a category from being removed.
+  claim if fails {
+    path.size > 0 and (old self).is_marked(path[..path.size - 1])
   }
 
   // Nothing is left at the path or beneath it, and nothing changes anywhere else.
