@@ -1,6 +1,6 @@
 // Runs the package at sizes that would show a cost that grows with the map, or a recursion.
 
-import totals { Totals }
+import totals { Refusal, Totals }
 
 fn check(is_true: Bool, what: Str) {
   if not is_true { panic("wrong answer: {what}") }
@@ -22,6 +22,28 @@ fn fill(regions: Int) {
   }
 
   check(totals.amount(["region 0", "town 0"]) == :deduced(3), "the last town")
+  empty(edit totals, towns, regions)
+}
+
+// Takes those towns out again, by the calls that filling doesn't make.
+fn empty(edit totals: Totals, towns: Int, regions: Int) {
+  totals.reopen([])
+  for town in 1..towns {
+    path: List<Text> = ["region {town % regions}", "town {town}"]
+    spare = 3 * town
+    check(totals.unexplained([]) == spare, "the remainder")
+    check(refusal_of(edit totals, path, spare + 4)?.reason == :exceeded(1), "a refused correction")
+    check(totals.withdraw(path) == 3, "a withdrawn figure")
+    totals.remove(path)
+    check(not totals.is_listed(path), "a removed town")
+  }
+
+  check(totals.children(["region 0"]) == ["town 0"], "the town that's left")
+}
+
+fn refusal_of(edit totals: Totals, path: [Text], amount: Int) -> Refusal? {
+  totals.state(path, amount) catch refusal { return refusal }
+  none
 }
 
 fn descend(depth: Int) {
@@ -30,6 +52,11 @@ fn descend(depth: Int) {
   totals.state([], 10)
   totals.state(path, 4)
   check(totals.amount(path[..depth - 1]) == :bounded(4, 10), "a deep category")
+
+  totals.state(path[..depth - 1], 5)
+  refusal = refusal_of(edit totals, path, 7) else panic("a deep correction was accepted")
+  check(refusal.category == path[..depth - 1] and refusal.reason == :exceeded(2), "a deep refusal")
+  totals.withdraw(path[..depth - 1])
 
   earlier = copy totals
   totals.remove(path[..1])
