@@ -7,8 +7,14 @@
 
 ## Rules that must always hold
 1. The amounts beneath a category never exceed its total, and those beneath a closed category can always add up to it.
-2. An edit that makes the figures impossible is refused with the category named, and changes nothing. Any other is accepted, unless it adds a child to a closed category or the sum outgrows an Int.
+2. An edit that makes the figures impossible is refused with the deepest impossible category named, and changes nothing. Any other is accepted, unless it adds a child to a closed category or the sum outgrows an Int.
 3. The least and greatest amounts are exact: the true amount is never outside them, and each of them could be the true amount.
 4. An amount is called deduced only when its bounds meet, and stated only when someone stated it.
 5. Withdrawing or correcting a figure leaves nothing behind that rested on it, and changes no other figure.
 6. A category's remainder is what's left of its total after the least that each child can hold.
+7. An edit lists nothing but its path and that path's ancestors. Only `remove` unlists, and it takes all that's at or beneath its path and nothing else.
+
+## Other rules
+- If an edit could be refused for several reasons, it gets the first of these: `:negative`, `:closed_to`, `:exceeded` or `:short`, and `:too_large`.
+- A `:too_large` refusal names the whole map.
+- Removing a category that isn't listed succeeds, and does nothing.

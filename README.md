@@ -46,7 +46,7 @@ An open category may always have children that nobody has listed. A closed one w
 A call's time depends on the length of its path and not on the size of the map, except that `children` sorts the names and `remove` frees what it removes. A million towns can be listed, read and stated in about a second.
 
 ## Refusals
-`state`, `list`, `close` and `remove` can fail with a `Refusal`, which has the path of the `category` whose rule would be broken, and a `reason`. That category may be above the one that you edited.
+`state`, `list`, `close` and `remove` can fail with a `Refusal`, which has the path of the `category` whose rule would be broken, and a `reason`. That category may be above the one that you edited. If several totals would be broken, it's the deepest.
 
 | Reason | Meaning |
 |-|-|
@@ -59,20 +59,32 @@ A call's time depends on the length of its path and not on the size of the map, 
 Each edit has to leave the figures possible. To correct several that hold each other in place, such as a closed total and its parts, withdraw them and then state the new ones.
 
 ## What's proved
+These hold for any paths and amounts, after any edits.
+
+**Answers**
 - The amounts beneath a category never exceed its total, and there's always a way to give every category an amount that agrees with all the figures and closed marks.
-- The bounds are exact. No such way has an amount outside them, and every amount within them occurs in one. So an answer rests only on what the map holds now, and never on a figure that was withdrawn or corrected.
+- The bounds are exact. No such way has an amount outside them, and every amount within them occurs in one. So an answer rests only on what the map holds now, and never on a figure that was withdrawn, corrected or removed.
 - An amount is called stated just when it has a figure, and otherwise deduced just when its bounds meet.
 - A remainder is the category's amount less its children's least amounts, and there is one unless the amount is only bounded.
-- A refused edit changes nothing. `state`, `withdraw`, `list`, `close` and `reopen` change no figure or closed mark but the one that they name.
-- A category's first figure is accepted if it's within the bounds, unless it's refused as `:closed_to` or `:too_large`.
-- No arithmetic on amounts overflows, and no index is out of range.
+- `is_listed` and `is_closed` say what the edits left. `children` has each listed child once, in order, and nothing else.
 
-world.stet defines what it means to agree with the figures.
+**Edits**
+- A new map has no figures and no closed marks, and lists only the empty path.
+- `state`, `withdraw`, `close` and `reopen` set or clear the figure or the closed mark that they name, and change no other. `list` changes none.
+- `state`, `list` and `close` list their path and its ancestors, and nothing else. They unlist nothing, and `withdraw` and `reopen` don't change what's listed.
+- `remove` leaves no figure, closed mark or listed category at its path or beneath it, except that the empty path stays listed. It changes none anywhere else.
+
+**Refusals**
+- `state`, `list`, `close` and `remove` are accepted just when they leave the figures possible, add no child to a closed category and keep the whole map's least amount within an Int. That includes corrections.
+- So a figure can always be stated again, `list` is only refused as `:closed_to`, and `remove` only under a closed parent.
+- A refused edit changes nothing.
+- A refusal's category and reason are true. For `:exceeded(n)` and `:short(n)`, everything beneath that category would be possible, and the nearest that it could come to the total is n away. `:too_large` is only given for figures that are otherwise possible.
+
+No call panics or runs forever, so no sum overflows and no index is out of range.
+
+**Where the proofs stop.** They rest on two definitions, which use none of the sums that the code keeps: world.stet says what it means to agree with the figures, and proposal.stet says when an edit is possible and a refusal is true. They assume that memory doesn't run out, and take the claims of Stet's standard library as given. They say nothing of speed or of printed text. No rule is left to a check at run time.
 
 ## What's only tested
-These are compared with a model that tries every amount, in tests/model.tests:
-- that corrections, `list`, `close` and `remove` are refused only when they have to be, and so is a new child as `:closed_to`
-- which category a refusal names
-- which categories are listed after an edit, and what `remove` leaves
-
-A refusal's reason and message, and when it's `:too_large`, are tested by examples. test/large.stet runs a million categories, side by side and nested.
+- That those definitions say what was meant. tests/model.tests compares every answer and refusal with a separate model that tries every amount, on small trees of many shapes and depths, with figures up to the limit of an Int.
+- How answers and refusals are printed, by examples.
+- That a call's time doesn't grow with the map, and that a path can be of any depth. test/large.stet runs a million categories, side by side and nested. It measures no time, so it only catches a cost that keeps it from finishing.
