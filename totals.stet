@@ -28,7 +28,6 @@ pub type Totals { root: Category }
 pub fn Totals.new() -> Totals {
   claim every path: List<Text> { result.has_nothing_at(path) } by {
     category.blank_is_blank_throughout(path, path.size)
-    category.blank_is_blank_throughout(path, path.size - 1)
   }
 
   Totals { root: category.blank }
@@ -143,12 +142,9 @@ pub fn Totals.remove(edit self, path: [Text]) fails Refusal {
   } by {
     category.unlisted_is_blank(old @root, path, other)
     category.blank_is_blank_throughout(other, other.size)
-    category.blank_is_blank_throughout(other, other.size - 1)
   }
 
-  claim every other: List<Text> { path.is_prefix_of(other) or @is_same_at(old self, other) } by {
-    category.unlisted_is_blank(old @root, other, path)
-  }
+  claim every other: List<Text> { path.is_prefix_of(other) or @is_same_at(old self, other) }
 
   name = path.last() else {
     @root = category.blank
@@ -211,10 +207,7 @@ pub fn Totals.unexplained(self, path: [Text]) -> Amount? {
 // Returns the names of a category's listed children, sorted by their bytes.
 pub fn Totals.children(self, path: [Text]) -> List<Text> {
   // It has each listed child once, in order, and nothing else.
-  claim every name: Text { result.has(name) == @lists(path + [name]) } by {
-    category.ignores_rest(@root, path, name, path.size)
-  }
-
+  claim every name: Text { result.has(name) == @lists(path + [name]) }
   claim every i in 1..result.size { result[i - 1] < result[i] }
 
   var names = @root.locate(path).category.children.keys()

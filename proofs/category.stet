@@ -46,15 +46,6 @@ proof fn edit_at_depth(
   if depth > 0 { edit_at_depth(before, after, path, change, other, depth - 1) }
 }
 
-// A path has the same categories as a longer one, as far as it goes.
-pub proof fn prefix_agrees(root: Category, prefix: [Text], path: [Text], depth: Int) {
-  require prefix.is_prefix_of(path) and 0 <= depth <= prefix.size
-  claim identical(root.at(prefix, depth), root.at(path, depth))
-  claim root.lists(prefix, depth) == root.lists(path, depth)
-
-  if depth > 0 { prefix_agrees(root, prefix, path, depth - 1) }
-}
-
 // Nothing is known at or beneath a category that isn't listed, so a listed one's ancestors are too.
 pub proof fn unlisted_is_blank(root: Category, prefix: [Text], path: [Text]) {
   claim if prefix.is_prefix_of(path) and not root.lists(prefix, prefix.size) {
@@ -62,7 +53,6 @@ pub proof fn unlisted_is_blank(root: Category, prefix: [Text], path: [Text]) {
   }
 
   if prefix.is_prefix_of(path) and not root.lists(prefix, prefix.size) {
-    prefix_agrees(root, prefix, path, prefix.size)
     stays_unlisted(root, path, prefix.size)
   }
 }
@@ -133,7 +123,7 @@ proof fn sum_with_spare(
   }
 }
 
-pub proof fn ignores_rest(root: Category, path: [Text], name: Text, depth: Int) {
+proof fn ignores_rest(root: Category, path: [Text], name: Text, depth: Int) {
   require 0 <= depth <= path.size
   claim identical(root.at(path + [name], depth), root.at(path, depth))
   claim root.space_at(path + [name], depth) == root.space_at(path, depth)

@@ -111,7 +111,6 @@ proof fn gap_of_child(proposal: Proposal, depth: Int) {
   }
 
   can_list_above(proposal.root, proposal.path, depth + 1)
-  siblings_add_up(proposal.root.at(proposal.path, depth), proposal.path[depth])
 }
 
 proof fn can_list_above(root: Category, path: [Text], depth: Int) {
