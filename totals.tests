@@ -77,6 +77,16 @@ test "answers and refusals can be printed" {
     == "the whole map: the figures would add up to more than 9223372036854775807"
 }
 
+test "a printed refusal can't be taken for one about another category" {
+  expect "{Refusal { category: ["Wales", "Age > 65"], reason: :negative }}"
+    == `Wales > "Age > 65": an amount can't be negative`
+  expect "{Refusal { category: [""], reason: :negative }}" == `"": an amount can't be negative`
+  expect "{Refusal { category: ["the whole map"], reason: :negative }}"
+    == `"the whole map": an amount can't be negative`
+  expect "{Refusal { category: ["Mid Wales"], reason: :closed_to("Powys ") }}"
+    == `Mid Wales: it's closed, and doesn't list "Powys "`
+}
+
 // A closed total of 100, of which the north has 30 and the south hasn't reported.
 fn two_regions() -> Totals {
   var totals = totals_of([([], 100), (["north"], 30)])
