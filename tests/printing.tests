@@ -1,0 +1,63 @@
+// Reads printed refusals back as a person would, whatever their names hold.
+
+import json
+import totals { Refusal }
+
+// Names are mostly built from the pieces that a refusal is printed with.
+const pieces: List<Text> = ["a", " ", ">", ":", "\"", "\\", "\n", "the whole map"]
+
+type Pick = Int where 0 <= it <= 7
+type Name = built(List<Pick>) | other(Text)
+
+fn Name.spelling(self) -> Text {
+  match self {
+    :built(picks) => picks.map(pick => pieces[pick]).join("")
+    :other(text) => text
+  }
+}
+
+const separators = ascii_set(">:")
+
+// Returns the name that the text begins with, and what follows it. Outside quotes, a reader can't
+// see an empty name, or the spaces around one.
+fn read_name(text: Str) -> (Text, Str) {
+  if not text.starts_with("\"") {
+    end = text.find_in(separators) else text.size
+    expect not text[..end].is_blank()
+    return (text[..end].trim(), text[end..])
+  }
+
+  var end = 1
+  while text[end] != '"' {
+    end += if text[end] == '\\' { 2 } else { 1 }
+  }
+
+  (json.decode<Text>(text[..end + 1]), text[end + 1..].trim_start())
+}
+
+// Returns the category that a refusal begins with, and its reason.
+fn read_category(text: Str) -> (List<Text>, Str) {
+  if text.strip_prefix("the whole map: ") is some(reason) { return ([], reason) }
+
+  var path = List<Text>(), unread = text
+  loop {
+    (name, rest) = read_name(unread)
+    path.push(name)
+    if rest.strip_prefix(": ") is some(reason) { return (path, reason) }
+    unread = rest.strip_prefix("> ") else panic("a name is followed by a separator")
+  }
+}
+
+test "a refusal is one line, from which its names can be read back" (
+  names: List<Name>,
+  child: Name,
+) {
+  category = names.map(name => name.spelling())
+  line = "{Refusal { category, reason: :closed_to(child.spelling()) }}"
+  expect line.lines() == [line]
+
+  (path, reason) = read_category(line)
+  expect path == category
+  rest = reason.strip_prefix("it's closed, and doesn't list ") else panic("the reason is {reason}")
+  expect read_name(rest) == (child.spelling(), "")
+}
