@@ -56,6 +56,8 @@ A call's time depends on the length of its path and not on the size of the map, 
 | `:negative` | The amount is below zero. |
 | `:too_large` | The whole map's figures would add up to more than an Int holds, which is 2^63 - 1. |
 
+A refusal prints as one line, such as `Wales > "Age > 65": an amount can't be negative`. A name is only quoted if it could be misread.
+
 Each edit has to leave the figures possible. To correct several that hold each other in place, such as a closed total and its parts, withdraw them and then state the new ones.
 
 ## What's proved
@@ -86,5 +88,5 @@ No call panics or runs forever, so no sum overflows and no index is out of range
 
 ## What's only tested
 - That those definitions say what was meant. tests/model.tests compares every answer and refusal with a separate model that tries every amount, on small trees of many shapes and depths, with figures up to the limit of an Int.
-- How answers and refusals are printed, by examples.
+- How answers and refusals are printed, by examples. tests/printing.tests also reads generated names back from refusals.
 - That a call's time doesn't grow with the map, and that a path can be of any depth. test/large.stet runs a million categories, side by side and nested. It measures no time, so it only catches a cost that keeps it from finishing.

@@ -1,5 +1,6 @@
 // Decides whether an edit leaves the figures possible, and if not, says where and why.
 
+import json
 import ./tally { Amount, Room, Tally }
 
 pub type Reason =
@@ -20,17 +21,31 @@ pub data Refusal { category: List<Text>, reason: Reason }
 
 Refusal is Shown {
   fn text(self) -> Text {
-    name = if @category.is_empty() { "the whole map" } else { @category.join(" > ") }
+    name = if @category.is_empty() { whole_map } else { @category.map(printed).join(" > ") }
     match @reason {
       :negative => "{name}: an amount can't be negative"
       :exceeded(excess) => "{name}: the amounts beneath it would exceed its total by {excess}"
       :short(shortfall) =>
         "{name}: the amounts beneath it would fall {shortfall} short of its total"
-      :closed_to(child) => "{name}: it's closed, and doesn't list {child}"
+      :closed_to(child) => "{name}: it's closed, and doesn't list {printed(child)}"
       :too_large => "{name}: the figures would add up to more than {Int.max_value()}"
     }
   }
 }
+
+const whole_map = "the whole map"
+
+// Puts a name in quotes if it could be missed, or be taken for another part of a refusal.
+fn printed(name: Text) -> Text {
+  is_plain = name != whole_map
+    and is_visible(name.chars.first())
+    and is_visible(name.chars.last())
+    and not name.has_controls()
+    and not name.bytes.any(byte => byte is '>' | ':' | '"')
+  if is_plain { name } else { json.quote(name) }
+}
+
+fn is_visible(end: Char?) -> Bool { end is some(char) and not "{char}".is_blank() }
 
 // Fails unless the category at this path can have this tally, given the room that it has.
 pub fn check(path: [Text], tally: Tally, room: Room) fails Refusal {

@@ -85,6 +85,11 @@ test "a printed refusal can't be taken for one about another category" {
     == `"the whole map": an amount can't be negative`
   expect "{Refusal { category: ["Mid Wales"], reason: :closed_to("Powys ") }}"
     == `Mid Wales: it's closed, and doesn't list "Powys "`
+
+  // A spreadsheet may leave a byte order mark or a no-break space at one end of a name.
+  name = each("\u{feff}", "\u{feff}Powys", "Powys\u{a0}")
+  expect "{Refusal { category: [name], reason: :negative }}"
+    == "\"{name}\": an amount can't be negative"
 }
 
 // A closed total of 100, of which the north has 30 and the south hasn't reported.
