@@ -28,7 +28,7 @@ fn main() {
 demo/main.stet is a longer program, which prints the whole tree as figures arrive.
 
 ## Calls
-A path is a list of names from the top down. Names are compared exactly, and can hold any text. To read one from a line, write `line.split('/').map(name => copy name)`.
+A path is a list of names from the top down. Names are compared exactly, and can hold any text. To read one from a line, write `line.split('/').filter(name => not name.is_empty()).map(name => copy name)`. The filter matters, since "" is a name like any other, and only `[]` is the whole map.
 
 | Call | What it does |
 |-|-|
@@ -89,4 +89,5 @@ No call panics or runs forever, so no sum overflows and no index is out of range
 ## What's only tested
 - That those definitions say what was meant. tests/model.tests compares every answer and refusal with a separate model that tries every amount, on small trees of many shapes and depths, with figures up to the limit of an Int.
 - How answers and refusals are printed, by examples. tests/printing.tests also reads generated names back from refusals.
+- That the code on this page works in a program that adds the package. test/readme.sh runs it.
 - That a call's time doesn't grow with the map, and that a path can be of any depth. test/large.stet runs a million categories, side by side and nested. It measures no time, so it only catches a cost that keeps it from finishing.
