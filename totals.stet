@@ -173,6 +173,16 @@ pub fn Totals.amount(self, path: [Text]) -> Answer {
     world.could_be_is_allowed(@root, path, amount)
   }
 
+  // That's also so for a caller who matches on the answer, and doesn't use `least` or `greatest`.
+  claim every amount: Int {
+    @could_be(path, amount) == match result {
+      :stated(only) | :deduced(only) => amount == only
+      :bounded(least, greatest) => least <= amount <= (greatest else amount)
+    }
+  } by {
+    world.could_be_is_allowed(@root, path, amount)
+  }
+
   // The figures are never impossible, so there's always something within the bounds.
   claim @could_be(path, result.least())
 
