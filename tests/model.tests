@@ -253,3 +253,10 @@ test "it agrees on deep trees of many shapes" {
   paths = random_paths(edit rng)
   compare(random_steps(edit rng, paths), paths, unit: 10_007)
 }
+
+// The seeds above never change. `stet test --for` gives this one new ones.
+test "it agrees on a tree from any seed" (seed: Int) {
+  var rng = random.new(seed)
+  paths = random_paths(edit rng)
+  compare(random_steps(edit rng, paths), paths)
+}
