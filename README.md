@@ -43,7 +43,7 @@ A path is a list of names from the top down. Names are compared exactly, and can
 
 An open category may always have children that nobody has listed. A closed one with no children holds zero, so leave a town open if it has no subdivisions.
 
-A call's time depends on the length of its path and not on the size of the map, except that `children` sorts the names and `remove` frees what it removes. A million towns can be listed, read and stated in about a second.
+A call's average time depends on the length of its path and not on the size of the map, except that `children` sorts the names and `remove` frees what it removes. A million towns can be listed, read and stated in about a second.
 
 ## Refusals
 `state`, `list`, `close` and `remove` can fail with a `Refusal`, which has the path of the `category` whose rule would be broken, and a `reason`. That category may be above the one that you edited. If several totals would be broken, it's the deepest.
@@ -90,4 +90,5 @@ No call panics or runs forever, so no sum overflows and no index is out of range
 - That those definitions say what was meant. tests/model.tests compares every answer and refusal with a separate model that tries every amount, on small trees of many shapes and depths, with figures up to the limit of an Int.
 - How answers and refusals are printed, by examples. tests/printing.tests also reads generated names back from refusals.
 - That the code on this page works in a program that adds the package. test/readme.sh runs it.
-- That a call's time doesn't grow with the map, and that a path can be of any depth. test/large.stet runs a million categories, side by side and nested. It measures no time, so it only catches a cost that keeps it from finishing.
+- That a call's time doesn't grow with the map. test/cost.stet times each call on a hundred towns and on a hundred thousand.
+- That a path can be of any depth. test/large.stet runs a million categories, side by side and nested.
