@@ -50,7 +50,7 @@ fn time_of(edit totals: Totals, calls: Calls) -> Duration {
   for _ in 0..10 {
     start = Clock.monotonic()
     for _ in 0..100 {
-      if not make(edit totals, calls) { panic("wrong answer: {calls}") }
+      if not make(edit totals, calls) { panic("a call gave the wrong answer") }
     }
 
     best = min(best, Clock.monotonic() - start)
@@ -60,13 +60,16 @@ fn time_of(edit totals: Totals, calls: Calls) -> Duration {
 }
 
 // The large map is a thousand times the size, so a cost that grew with it would be far over.
-fn main() {
+fn main() -> u8 {
   var small = map_of(towns: 100), large = map_of(towns: 100_000)
   for calls in Calls.all {
     limit = time_of(edit small, calls) * 10 + 200us
     time = time_of(edit large, calls)
     if time > limit {
-      panic("{calls} took {time} on the large map, and the limit is {limit}")
+      Console.print("{calls} took {time} on the large map, and the limit is {limit}")
+      return 1
     }
   }
+
+  0
 }
