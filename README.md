@@ -82,7 +82,7 @@ These hold for any paths and amounts, after any edits.
 - A refused edit changes nothing.
 - A refusal's category and reason are true. For `:exceeded(n)` and `:short(n)`, everything beneath that category would be possible, and the nearest that it could come to the total is n away. `:too_large` is only given for figures that are otherwise possible.
 
-No call panics or runs forever, so no sum overflows and no index is out of range.
+No call panics or runs forever, so no sum overflows and no index is out of range. Even so, Stet won't yet release a program that adds the package and calls it under `must not panic`. There, write `must only panic explicitly`, and put `claim never panics` on your function.
 
 **Where the proofs stop.** They rest on two definitions, which use none of the sums that the code keeps: world.stet says what it means to agree with the figures, and proposal.stet says when an edit is possible and a refusal is true. They assume that memory doesn't run out, and take the claims of Stet's standard library as given. They say nothing of speed or of printed text. No rule is left to a check at run time.
 
