@@ -179,8 +179,6 @@ pub fn Totals.amount(self, path: [Text]) -> Answer {
       :stated(only) | :deduced(only) => amount == only
       :bounded(least, greatest) => least <= amount <= (greatest else amount)
     }
-  } by {
-    world.could_be_is_allowed(@root, path, amount)
   }
 
   // The figures are never impossible, so there's always something within the bounds.
