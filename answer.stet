@@ -1,6 +1,7 @@
 // What the map says about the amount at a path.
 
-import ./tally { Amount, Room, Tally }
+import ./range { Amount }
+import ./tally { Room, Tally }
 
 pub type Answer =
   // Someone stated this amount.

@@ -3,7 +3,8 @@
 
 part proofs/category
 
-import ./tally { Amount, Limit, Room, Space, Tally, whole_room }
+import ./range { Amount }
+import ./tally { Limit, Room, Space, Tally, whole_room }
 
 pub type Category {
   pub readonly tally: Tally = Tally {},

@@ -1,7 +1,8 @@
 // Decides whether an edit leaves the figures possible, and if not, says where and why.
 
 import json
-import ./tally { Amount, Room, Tally }
+import ./range { Amount }
+import ./tally { Room, Tally }
 
 pub type Reason =
   // The amount is below zero.

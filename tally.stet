@@ -1,7 +1,7 @@
 // The arithmetic of one category: what it and the figures beneath it say about its amount, and what
 // the rest of the map leaves room for.
 
-pub type Amount = Int where it >= 0
+import ./range { Amount }
 
 // All that matters about a category and its descendants, seen from outside it.
 pub data Tally {

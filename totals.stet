@@ -13,11 +13,12 @@ must terminate
 import ./answer
 import ./category { Category, Change }
 import ./proposal { Proposal }
+import ./range
 import ./refusal
-import ./tally
 import ./world
 
-pub type Amount = tally.Amount
+pub type Amount = range.Amount
+pub type Range = range.Range
 
 pub type Answer = answer.Answer
 pub type Reason = refusal.Reason
@@ -35,7 +36,7 @@ pub fn Totals.new() -> Totals {
 
 // States a category's total, or corrects the one that was stated before.
 pub fn Totals.state(edit self, path: [Text], amount: Int) fails Refusal {
-  claim if succeeds { @figure(path) == amount } else { identical(self, old self) }
+  claim if succeeds { @figure_at(path) == amount } else { identical(self, old self) }
   claim @keeps_figures(old self, except: path) and @keeps_marks(old self, except: none)
   claim if succeeds { @also_lists(old self, path) }
 
@@ -50,10 +51,10 @@ pub fn Totals.state(edit self, path: [Text], amount: Int) fails Refusal {
   }
 
   // A report that arrives twice is never turned away.
-  claim if (old self).figure(path) == amount { succeeds }
+  claim if (old self).figure_at(path) == amount { succeeds }
 
   // A first figure is never turned away as impossible if it could be the true amount.
-  claim if (old self).figure(path) is none and (old self).could_be(path, amount) {
+  claim if (old self).figure_at(path) is none and (old self).could_be(path, amount) {
     succeeds or fails Refusal { reason: :closed_to(_) | :too_large, .. }
   } by {
     world.could_be_is_allowed(old @root, path, amount)
@@ -65,14 +66,14 @@ pub fn Totals.state(edit self, path: [Text], amount: Int) fails Refusal {
 
 // Takes back a category's figure and returns it, or returns none if it had none. The category stays
 // listed, so its amount becomes unknown and not zero.
-pub fn Totals.withdraw(edit self, path: [Text]) -> ignorable Amount? {
-  claim result == (old self).figure(path) and @figure(path) is none
+pub fn Totals.withdraw(edit self, path: [Text]) -> ignorable Range? {
+  claim result == (old self).figure(path) and @figure_at(path) is none
   claim @keeps_figures(old self, except: path) and @keeps_marks(old self, except: none)
   claim every other: List<Text> { @lists(other) == (old self).lists(other) } by {
     category.unlisted_is_blank(old @root, other, path)
   }
 
-  figure = try @root.locate(path).category.tally.stated
+  figure = try @figure(path)
   @root.apply(path, :set_figure(none))
   figure
 }
@@ -161,6 +162,11 @@ fn Totals.change(edit self, path: [Text], change: Change) fails Refusal {
   @root.apply(path, change)
 }
 
+// Returns a category's figure as it was stated, however the others narrow its amount.
+pub fn Totals.figure(self, path: [Text]) -> Range? {
+  Range.exactly(try @root.locate(path).category.tally.stated)
+}
+
 // Returns the least and the greatest possible amount at any path, whether or not it's listed.
 pub fn Totals.amount(self, path: [Text]) -> Answer {
   claim never panics
@@ -187,7 +193,7 @@ pub fn Totals.amount(self, path: [Text]) -> Answer {
   claim result.least() == @least(path)
 
   // It's called stated just when it was, and otherwise deduced just when its bounds meet.
-  claim if @figure(path) is some(figure) {
+  claim if @figure_at(path) is some(figure) {
     result == :stated(figure)
   } else {
     result is not :stated(_) and (result is :deduced(_)) == (result.greatest() == result.least())
@@ -239,7 +245,9 @@ pub fn Totals.is_closed(self, path: [Text]) -> Bool {
 // The claims above are written in these terms.
 
 // The figure that's stated at a path.
-pub spec fn Totals.figure(self, path: [Text]) -> Amount? { @root.at(path, path.size).tally.stated }
+pub spec fn Totals.figure_at(self, path: [Text]) -> Amount? {
+  @root.at(path, path.size).tally.stated
+}
 
 // Whether there's a way to give every category an amount that agrees with all the figures and
 // closed marks, and that has this amount at this path.
@@ -265,11 +273,11 @@ pub spec fn Totals.lists(self, path: [Text]) -> Bool { @root.lists(path, path.si
 
 // Whether a path has no figure and no closed mark, and isn't listed unless it's the empty one.
 pub spec fn Totals.has_nothing_at(self, path: [Text]) -> Bool {
-  @figure(path) is none and not @is_marked(path) and @lists(path) == (path.size == 0)
+  @figure_at(path) is none and not @is_marked(path) and @lists(path) == (path.size == 0)
 }
 
 pub spec fn Totals.keeps_figures(self, before: Totals, except: [Text]?) -> Bool {
-  every path: List<Text> { except == path or @figure(path) == before.figure(path) }
+  every path: List<Text> { except == path or @figure_at(path) == before.figure_at(path) }
 }
 
 pub spec fn Totals.keeps_marks(self, before: Totals, except: [Text]?) -> Bool {
@@ -284,7 +292,7 @@ pub spec fn Totals.also_lists(self, before: Totals, path: [Text]) -> Bool {
 }
 
 pub spec fn Totals.is_same_at(self, before: Totals, path: [Text]) -> Bool {
-  @figure(path) == before.figure(path)
+  @figure_at(path) == before.figure_at(path)
     and @is_marked(path) == before.is_marked(path)
     and @lists(path) == before.lists(path)
 }

@@ -163,11 +163,11 @@ test "withdrawing a figure withdraws the chain of deductions that rested on it" 
   totals.close(["south"])
   expect totals.amount(["south", "bath"]) == :deduced(70)
 
-  expect totals.withdraw(["north"]) == 30
+  expect totals.withdraw(["north"]) == Range.exactly(30)
   expect totals.amount(["north"]) == :bounded(0, 100)
   expect totals.amount(["south", "bath"]) == :bounded(0, 100)
 
-  expect totals.withdraw([]) == 100
+  expect totals.withdraw([]) == Range.exactly(100)
   expect totals.amount(["south", "bath"]) == :bounded(0, none)
 }
 
@@ -243,4 +243,16 @@ test "children are sorted, and include those with no figure" {
   totals.list(["east"])
   expect totals.children([]) == ["east", "north", "south"]
   expect totals.children(["north"]).is_empty() and totals.children(["west"]).is_empty()
+}
+
+test "a figure can be read back, and a deduced amount isn't one" {
+  totals = two_regions()
+  expect totals.figure(["north"]) == Range { least: 30, greatest: 30 }
+  expect totals.figure(["south"]) is none and totals.figure(["east"]) is none
+}
+
+test "a range can be printed" {
+  expect "{Range.exactly(3)}" == "3"
+  expect "{Range { least: 1, greatest: 4 }}" == "1 to 4"
+  expect "{Range { least: 500, greatest: none }}" == "500 or more"
 }

@@ -1,6 +1,6 @@
 // Times each call on a small map and a large one, since its cost shouldn't grow with the map.
 
-import totals { Totals }
+import totals { Range, Totals }
 
 type Calls = state | refuse | withdraw | list_and_remove | close_and_reopen | read
 
@@ -27,7 +27,7 @@ fn make(edit totals: Totals, calls: Calls) -> Bool {
     }
     :withdraw => {
       totals.state(region, 500_000)
-      totals.withdraw(region) == 500_000
+      totals.withdraw(region) == Range.exactly(500_000)
     }
     :list_and_remove => {
       totals.list(region)

@@ -1,6 +1,6 @@
 // Runs the package at sizes that would show a cost that grows with the map, or a recursion.
 
-import totals { Refusal, Totals }
+import totals { Range, Refusal, Totals }
 
 fn check(is_true: Bool, what: Str) {
   if not is_true { panic("wrong answer: {what}") }
@@ -33,7 +33,7 @@ fn empty(edit totals: Totals, towns: Int, regions: Int) {
     spare = 3 * town
     check(totals.unexplained([]) == spare, "the remainder")
     check(refusal_of(edit totals, path, spare + 4)?.reason == :exceeded(1), "a refused correction")
-    check(totals.withdraw(path) == 3, "a withdrawn figure")
+    check(totals.withdraw(path) == Range.exactly(3), "a withdrawn figure")
     totals.remove(path)
     check(not totals.is_listed(path), "a removed town")
   }
