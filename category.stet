@@ -3,8 +3,9 @@
 
 part proofs/category
 
+import ./proposal { Proposal }
 import ./range { Amount }
-import ./tally { Limit, Room, Space, Tally, whole_room }
+import ./tally { Limit, Room, Space, Tally, no_limit, whole_room }
 
 pub type Category {
   pub readonly tally: Tally = Tally {},
@@ -12,6 +13,7 @@ pub type Category {
 }
   // The tally is never out of date.
   claim @tally.beneath == @children.values().sum(child => child.tally.floor())
+  claim @tally.capacity == @children.values().sum(child => child.tally.ceiling())
   claim @tally.loose_children == @children.values().count(child => child.tally.is_loose())
   // The amounts beneath a category never exceed its total, and can always add up to it.
   claim @tally.is_consistent()
@@ -77,6 +79,7 @@ pub fn Category.tally_after(self, change: Change) -> Tally {
       Tally {
         ..@tally,
         beneath: @tally.beneath - child.tally.floor(),
+        capacity: @tally.capacity - child.tally.ceiling(),
         loose_children: @tally.loose_children - child.tally.loose_count(),
       }
     }
@@ -85,9 +88,7 @@ pub fn Category.tally_after(self, change: Change) -> Tally {
 
 // Makes a change at a path below this root. The caller has checked that it fits.
 pub fn Category.apply(edit self, path: [Text], change: Change) {
-  proved require @can_list(path, path.size)
-  proved require @at(path, path.size).tally_after(change).is_consistent()
-  proved require @space_at(path, path.size).admits(@at(path, path.size).tally_after(change))
+  proved require Proposal { root: self, path, change }.fits()
   claim is_edit(old self, self, path, change)
   claim every other: List<Text> { is_edit_at(old self, self, path, change, other) } by {
     edit_is_local(old self, self, path, change, other)
@@ -136,11 +137,13 @@ fn Category.detach(edit self, name: Str) -> Category {
   claim is_detached(old self, self, name)
 
   child = @children.put(name, Category {}) else {
+    @tally.capacity += no_limit
     @tally.loose_children += 1
     return Category {}
   }
 
   @tally.beneath -= child.tally.floor()
+  @tally.capacity += no_limit - child.tally.ceiling()
   @tally.loose_children += 1 - child.tally.loose_count()
   child
 }
@@ -158,6 +161,7 @@ fn Category.attach(edit self, name: Str, take child: Category) {
   }
 
   @tally.beneath += child.tally.floor()
+  @tally.capacity -= no_limit - child.tally.ceiling()
   @tally.loose_children -= 1 - child.tally.loose_count()
   @children[name] = child
 }

@@ -1,8 +1,9 @@
 // Decides whether an edit leaves the figures possible, and if not, says where and why.
 
 import json
+import ./category { Category, Change, blank }
 import ./range { Amount }
-import ./tally { Room, Tally }
+import ./tally { Span, no_limit }
 
 pub type Reason =
   // The amount is below zero.
@@ -48,27 +49,43 @@ fn printed(name: Text) -> Text {
 
 fn is_visible(end: Char?) -> Bool { end is some(char) and not "{char}".is_blank() }
 
-// Fails unless the category at this path can have this tally, given the room that it has.
-pub fn check(path: [Text], tally: Tally, room: Room) fails Refusal {
-  proved require room.limit.is_above(path.size)
-
-  floor = tally.floor()
-  if misfit(tally.beneath, tally.has_outlet(), floor, is_exact: true) is some(reason) {
-    fail Refusal { category: path, reason }
-  }
-
-  match room.limit {
-    :unlimited => if floor > room.most { fail Refusal { category: [], reason: :too_large } }
-    :total(depth) => if misfit(floor, tally.is_loose(), room.most, room.is_exact) is some(reason) {
-      fail Refusal { category: path[..depth], reason }
+// Fails unless a change at a path below this root would leave the figures possible. It works from
+// the bottom up, so the first impossible category that it meets is the deepest.
+pub fn check(root: Category, path: [Text], change: Change) fails Refusal {
+  var ancestors = List<read Category>(), current: read Category = root
+  for depth, name in path {
+    ancestors.push(current)
+    if current.children.get(name) is some(child) {
+      current = child
+    } else if current.tally.is_closed {
+      fail Refusal { category: path[..depth], reason: :closed_to(name) }
+    } else {
+      current = blank
     }
-    :closed(depth) => fail Refusal { category: path[..depth], reason: :closed_to(path[depth]) }
   }
+
+  edited = current.tally_after(change)
+  var span = fit(path, edited.stated, edited.inside())
+  for depth, parent in reverse ancestors {
+    others = parent.tally.beside(current.tally)
+    inside = Span { floor: others.floor + span.floor, ceiling: others.ceiling + span.ceiling }
+    span = fit(path[..depth], parent.tally.stated, inside)
+    current = parent
+  }
+
+  if span.floor > Int.max_value() { fail Refusal { category: [], reason: :too_large } }
 }
 
-// Says why an amount can't stay within a target, or can't reach one that has to be met exactly.
-fn misfit(amount: Amount, can_grow: Bool, target: Amount, is_exact: Bool) -> Reason? {
-  if amount > target { return :exceeded(amount - target) }
-  if amount < target and is_exact and not can_grow { return :short(target - amount) }
-  none
+// Returns what a category could hold, given its figure and what could lie beneath it.
+fn fit(category: [Text], figure: Amount?, inside: Span) -> Span fails Refusal {
+  total = figure else return Span { floor: inside.floor, ceiling: min(inside.ceiling, no_limit) }
+  if inside.floor > total {
+    fail Refusal { category, reason: :exceeded(Int(inside.floor - total)) }
+  }
+
+  if inside.ceiling < total {
+    fail Refusal { category, reason: :short(Int(total - inside.ceiling)) }
+  }
+
+  Span { floor: total, ceiling: total }
 }

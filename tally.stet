@@ -3,17 +3,47 @@
 
 import ./range { Amount }
 
+// Stands for every amount that's more than an Int holds. No figure is that large, so nothing needs
+// to tell them apart, and a sum of ceilings can't grow with the depth of the tree.
+pub const no_limit = i128(Int.max_value()) + 1
+
+// The least and the most that something can hold. A ceiling of `no_limit` or more is no limit.
+pub data Span { floor: i128, ceiling: i128 }
+
+// This holds the ceilings of more children than a category can have.
+type Capacity = i128 where 0 <= it <= no_limit * no_limit
+
 // All that matters about a category and its descendants, seen from outside it.
 pub data Tally {
   stated: Amount? = none,
   is_closed: Bool = false,
   // The sum of the children's floors.
   beneath: Amount = 0,
+  // The sum of their ceilings.
+  capacity: Capacity = 0,
   loose_children: Size = 0,
 }
 
 // The least that the category can hold, going only by itself and its descendants.
 pub fn Tally.floor(self) -> Amount { @stated else @beneath }
+
+// The most that it can hold, or `no_limit`.
+pub fn Tally.ceiling(self) -> i128 {
+  if @stated is some(total) { total } else { min(@inside().ceiling, no_limit) }
+}
+
+// What can lie beneath the category, whatever its own figure says.
+pub fn Tally.inside(self) -> Span {
+  Span { floor: @beneath, ceiling: if @is_closed { @capacity } else { no_limit } }
+}
+
+// What can lie beneath it, apart from one of its children.
+pub fn Tally.beside(self, child: Tally) -> Span {
+  Span {
+    floor: @beneath - child.floor(),
+    ceiling: if @is_closed { @capacity - child.ceiling() } else { no_limit },
+  }
+}
 
 // Whether more than the children's floors can go beneath the category: in a loose child, or in one
 // that isn't listed.

@@ -156,9 +156,8 @@ pub fn Totals.remove(edit self, path: [Text]) fails Refusal {
 }
 
 fn Totals.change(edit self, path: [Text], change: Change) fails Refusal {
-  place = @root.locate(path)
-  proof proposal.check_is_right(@root, path, change, place.room)
-  refusal.check(path, place.category.tally_after(change), place.room)
+  proof proposal.check_is_right(@root, path, change)
+  refusal.check(@root, path, change)
   @root.apply(path, change)
 }
 

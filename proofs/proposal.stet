@@ -1,32 +1,19 @@
-// Proves that `refusal.check`, which sees one tally and its room, judges an edit as worlds do.
+// Proves that `refusal.check`, which sees only the tallies on a path, judges an edit as worlds do.
 
 part of proposal
 
-pub proof fn check_is_right(root: Category, path: [Text], change: Change, room: Room) {
-  require room.space() == root.space_at(path, path.size)
-    and root.is_limit(room.limit, path, path.size)
-
+pub proof fn check_is_right(root: Category, path: [Text], change: Change) {
   spec proposal = Proposal { root, path, change }
-  spec tally = root.at(path, path.size).tally_after(change)
-  claim (refusal.check(path, tally, room) succeeds) == proposal.is_acceptable()
-  claim if refusal.check(path, tally, room) fails given { proposal.is_explained_by(given) }
+  claim (refusal.check(root, path, change) succeeds) == proposal.is_acceptable()
+  claim if refusal.check(root, path, change) fails given { proposal.is_explained_by(given) }
 
   edited = Proposal { root, path, change }
-  after = root.at(path, path.size).tally_after(change)
   tally_after_is_right(root, path, change)
   acceptable_fits(edited)
-  if room.limit is :closed(_) {
-    unlistable_is_blank(root, path, path.size)
-  } else if not after.is_consistent() {
-    beneath_is_bounded(edited, path.size)
-  } else if room.space().admits(after) {
-    fits_above(edited, path.size)
-  } else if room.limit is :total(depth) {
-    gap_is_passed_up(edited, depth + 1, path.size)
-    gap_of_child(edited, depth)
+  prove every depth in 0..=path.size {
+    if edited.fits_from(depth + 1) { edited.is_least_beneath(depth, edited.beneath(depth)) }
+  } by {
     beneath_is_bounded(edited, depth)
-  } else {
-    gap_is_passed_up(edited, 0, path.size)
   }
 }
 
@@ -67,16 +54,9 @@ spec fn Proposal.fits_from(self, top: Int) -> Bool {
   every depth in top..=@path.size { @reaches(depth, @floor(depth)) }
 }
 
-// How far a category's floor would be below the most that the rest of the tree leaves for it.
-spec fn Proposal.gap(self, depth: Int) -> Int { @root.space_at(@path, depth).most - @floor(depth) }
-
-// Whether that gap could be filled, or wouldn't have to be.
-spec fn Proposal.may_have_gap(self, depth: Int) -> Bool {
-  @is_loose(depth) or not @root.space_at(@path, depth).is_exact
-}
-
-spec fn Proposal.is_admitted(self, depth: Int) -> Bool {
-  @gap(depth) == 0 or (@gap(depth) > 0 and @may_have_gap(depth))
+// Whether the edit would leave a tree that can be built.
+pub spec fn Proposal.fits(self) -> Bool {
+  @root.can_list(@path, @path.size) and @fits_from(0) and @floor(0) <= Int.max_value()
 }
 
 proof fn tally_after_is_right(root: Category, path: [Text], change: Change) {
@@ -96,63 +76,6 @@ proof fn siblings_add_up(category: Category, name: Str) {
   claim children_but(category, name).count(child => child.tally.is_loose())
     == category.tally.loose_children
       - if category.children.has(name) { named.loose_count() } else { 0 }
-}
-
-// A child's gap is its parent's, unless the parent has a figure, and then it's that figure's.
-proof fn gap_of_child(proposal: Proposal, depth: Int) {
-  require 0 <= depth < proposal.path.size
-    and proposal.root.can_list(proposal.path, proposal.path.size)
-  claim if proposal.figure(depth) is some(total) {
-    proposal.gap(depth + 1) == total - proposal.beneath(depth)
-      and proposal.may_have_gap(depth + 1) == proposal.has_outlet(depth)
-  } else {
-    proposal.gap(depth + 1) == proposal.gap(depth)
-      and proposal.may_have_gap(depth + 1) == proposal.may_have_gap(depth)
-  }
-
-  can_list_above(proposal.root, proposal.path, depth + 1)
-}
-
-proof fn can_list_above(root: Category, path: [Text], depth: Int) {
-  require 0 <= depth <= path.size and root.can_list(path, path.size)
-  claim root.can_list(path, depth)
-  decreases path.size - depth
-
-  if depth < path.size { can_list_above(root, path, depth + 1) }
-}
-
-proof fn unlistable_is_blank(root: Category, path: [Text], depth: Int) {
-  require 0 <= depth <= path.size and not root.can_list(path, depth)
-  claim identical(root.at(path, depth), blank)
-
-  if not root.can_list(path, depth - 1) { unlistable_is_blank(root, path, depth - 1) }
-}
-
-proof fn gap_is_passed_up(proposal: Proposal, top: Int, depth: Int) {
-  require 0 <= top <= depth <= proposal.path.size
-    and proposal.root.can_list(proposal.path, proposal.path.size)
-  require every level in top..depth { proposal.root.at(proposal.path, level).tally.stated is none }
-  claim proposal.gap(top) == proposal.gap(depth)
-  claim proposal.may_have_gap(top) == proposal.may_have_gap(depth)
-
-  if top < depth {
-    gap_of_child(proposal, depth - 1)
-    gap_is_passed_up(proposal, top, depth - 1)
-  }
-}
-
-// If the edited category fits its room, then so does each one above it.
-proof fn fits_above(proposal: Proposal, depth: Int) {
-  require 0 <= depth <= proposal.path.size
-    and proposal.root.can_list(proposal.path, proposal.path.size)
-  require proposal.fits_from(depth) and proposal.is_admitted(depth)
-  claim proposal.fits_from(0) and proposal.is_admitted(0)
-
-  if depth > 0 {
-    gap_of_child(proposal, depth - 1)
-    every_category_fits(proposal.root, proposal.path, depth - 1)
-    fits_above(proposal, depth - 1)
-  }
 }
 
 proof fn acceptable_fits(proposal: Proposal) {
