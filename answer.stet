@@ -1,7 +1,7 @@
 // What the map says about the amount at a path.
 
+import ./category { Place }
 import ./range { Amount }
-import ./tally { Room, Tally }
 
 pub type Answer =
   // Someone stated this amount.
@@ -38,22 +38,10 @@ Answer is Shown {
   }
 }
 
-// Combines what's known from below a category with what's known from above it.
-pub fn answer_for(tally: Tally, room: Room) -> Answer {
-  if tally.stated is some(amount) { return :stated(amount) }
-  least = tally.floor()
-  if not tally.is_loose() { return :deduced(least) }
-  if room.limit is :unlimited { return :bounded(least, none) }
-  if room.is_exact or least == room.most { :deduced(room.most) } else { :bounded(least, room.most) }
-}
-
-// Returns what's left of a known amount after the least that each child can hold.
-pub fn remainder_for(tally: Tally, room: Room) -> Amount? {
-  proved require tally.is_consistent() and room.space().admits(tally)
-
-  answer = answer_for(tally, room)
-  if answer is :bounded(_, _) { return none }
-
-  // The one loose child of a closed category is deduced to hold all that its siblings leave.
-  if tally.is_closed and tally.loose_children == 1 { 0 } else { answer.least() - tally.beneath }
+// Labels the bounds of a category.
+pub fn answer_for(place: Place) -> Answer {
+  if place.category.tally.stated is some(amount) { return :stated(amount) }
+  least = Int(place.bounds.floor)
+  greatest = Amount.of(place.bounds.ceiling)
+  if greatest == least { :deduced(least) } else { :bounded(least, greatest) }
 }

@@ -5,7 +5,7 @@ part proofs/category
 
 import ./proposal { Proposal }
 import ./range { Amount }
-import ./tally { Limit, Room, Space, Tally, no_limit, whole_room }
+import ./tally { Span, Tally, no_limit }
 
 pub type Category {
   pub readonly tally: Tally = Tally {},
@@ -21,51 +21,61 @@ pub type Category {
 // Stands in for any category that isn't listed, since nothing is known about one.
 pub const blank = Category {}
 
-pub data Place { category: read Category, is_listed: Bool, room: Room }
+pub data Place { category: read Category, is_listed: Bool, bounds: Span }
 
 // An edit of one category. Each of them also lists the category and its ancestors, if they're new.
 pub type Change = list | set_figure(Amount?) | set_closed(Bool) | remove_child(Text)
 
-// Finds the category at a path below this root, and the room that the rest of the tree leaves it.
+// Finds the category at a path below this root, and the bounds that the whole tree gives it.
 pub fn Category.locate(self, path: [Text]) -> Place {
   from self
   claim identical(result.category, @at(path, path.size))
-  claim result.room.space() == @space_at(path, path.size)
-  claim result.room.space().admits(result.category.tally)
-  claim (result.room.limit is not :closed(_)) == @can_list(path, path.size)
-  claim result.room.limit.is_above(path.size)
-  claim @is_limit(result.room.limit, path, path.size)
+  claim result.bounds.floor == @least_at(path, path.size)
+  claim result.bounds.ceiling == @most_at(path, path.size)
   claim result.is_listed == @lists(path, path.size)
-  claim if result.is_listed {
-    @can_list(path, path.size)
-  } else {
-    identical(result.category, blank)
-  }
 
-  var place = Place { category: self, is_listed: true, room: whole_room }
+  whole = Span { floor: @tally.floor(), ceiling: @tally.ceiling() }
+  var place = Place { category: self, is_listed: true, bounds: whole }
   for depth, name in path {
     invariant identical(place.category, @at(path, depth))
-    invariant place.room.space() == @space_at(path, depth)
-    invariant @is_limit(place.room.limit, path, depth)
+    invariant place.bounds.floor == @least_at(path, depth)
+    invariant place.bounds.ceiling == @most_at(path, depth)
     invariant place.is_listed == @lists(path, depth)
-    invariant if place.is_listed {
-      @can_list(path, depth)
-    } else {
-      identical(place.category, blank)
-    }
 
     parent = place.category
-    shared_room = place.room.inside(parent.tally, depth)
     if parent.children.get(name) is some(child) {
-      room = shared_room.for_child(parent.tally, child.tally)
-      place = Place { category: child, is_listed: true, room }
+      bounds = parent.tally.share(place.bounds, child.tally)
+      place = Place { category: child, is_listed: true, bounds }
     } else {
-      room = shared_room.for_unlisted(parent.tally, depth)
-      place = Place { category: blank, is_listed: false, room }
+      bounds = if parent.tally.is_closed {
+        Span { floor: 0, ceiling: 0 }
+      } else {
+        parent.tally.share(place.bounds, blank.tally)
+      }
+
+      place = Place { category: blank, is_listed: false, bounds }
     }
   }
 
   place
+}
+
+// Returns the sum of the children's least amounts, given the category's own least amount.
+pub fn Category.explained(self, least: Amount) -> Amount {
+  // Whichever child holds just its floor, the others can make up the rest. That's always so if two
+  // of them have no limit.
+  if not @tally.is_closed or @tally.capacity - least >= no_limit { return @tally.beneath }
+
+  // The one loose child has to hold all that its siblings leave.
+  if @tally.loose_children <= 1 { return least }
+
+  // There are ranges beneath the category, or one of those would have applied.
+  var sum: i128 = 0
+  for _, child in @children {
+    sum += max(child.tally.floor(), least - @tally.beside(child.tally).ceiling)
+  }
+
+  Int(sum)
 }
 
 // Returns the tally that a change would leave, which may be an impossible one.
@@ -110,7 +120,7 @@ pub fn Category.apply(edit self, path: [Text], change: Change) {
   if change is :remove_child(name) { current.children.swap_remove(name) }
 
   for depth, name in reverse path {
-    invariant ancestors.size == depth and root.space_at(path, depth).admits(current.tally)
+    invariant ancestors.size == depth
     invariant every level in 0..depth {
       is_detached(root.at(path, level), ancestors[level], path[level])
     }
@@ -118,9 +128,6 @@ pub fn Category.apply(edit self, path: [Text], change: Change) {
     invariant root.can_list(path, depth)
     invariant is_edit(root.at(path, depth), current, path[depth..], change)
 
-    proof every_category_fits(root, path, depth)
-    prove root.space_at(path, depth + 1) == root.space_at(path, depth)
-      .below(root.at(path, depth).tally, root.at(path, depth).children.get(name)?.tally)
     prove is_detached(root.at(path, depth), ancestors[depth], name)
     parent = ancestors.pop() else panic("each name on the path pushed an ancestor")
     child = replace(edit current, parent)
@@ -152,13 +159,6 @@ fn Category.detach(edit self, name: Str) -> Category {
 fn Category.attach(edit self, name: Str, take child: Category) {
   proved require identical(@children.get(name), some(blank))
   proved require @tally.beneath + child.tally.floor() <= Int.max_value()
-  proved require if @tally.stated is some(total) {
-    Space {
-      most: total - @tally.beneath,
-      is_exact: @tally.is_closed and @tally.loose_children == 1,
-      is_limited: true,
-    }.admits(child.tally)
-  }
 
   @tally.beneath += child.tally.floor()
   @tally.capacity -= no_limit - child.tally.ceiling()
@@ -180,19 +180,24 @@ pub spec fn Category.lists(self, path: [Text], depth: Int) -> Bool {
   if 0 < depth <= path.size { @at(path, depth - 1).children.has(path[depth - 1]) }
 }
 
-// The space that the rest of the tree leaves for that category.
-pub spec fn Category.space_at(self, path: [Text], depth: Int) -> Space {
-  claim if result.is_exact { result.is_limited }
-  claim result.most <= Int.max_value()
-
-  if not 0 < depth <= path.size { return whole_room.space() }
-  parent = @at(path, depth - 1)
-  @space_at(path, depth - 1).below(parent.tally, parent.children.get(path[depth - 1])?.tally)
+// The least that the category at this depth can hold.
+pub spec fn Category.least_at(self, path: [Text], depth: Int) -> Int {
+  if not 0 < depth <= path.size { return @tally.floor() }
+  parent = @at(path, depth - 1).tally
+  child = @at(path, depth).tally
+  if not parent.is_closed or not @lists(path, depth) { return child.floor() }
+  max(child.floor(), @least_at(path, depth - 1) - (parent.capacity - child.ceiling()))
 }
 
-// The least that the category at a path can hold.
-pub spec fn Category.least_at(self, path: [Text]) -> Int {
-  @space_at(path, path.size).least(@at(path, path.size).tally)
+// The most that it can hold, or `no_limit`.
+pub spec fn Category.most_at(self, path: [Text], depth: Int) -> Int {
+  if not 0 < depth <= path.size { return @tally.ceiling() }
+  parent = @at(path, depth - 1).tally
+  child = @at(path, depth).tally
+  most = @most_at(path, depth - 1)
+  if parent.is_closed and not @lists(path, depth) { return 0 }
+  if most == no_limit { return child.ceiling() }
+  min(child.ceiling(), most - (parent.beneath - child.floor()))
 }
 
 // Whether the category at this depth is listed already, or could be without adding to a closed one.
@@ -201,26 +206,6 @@ pub spec fn Category.can_list(self, path: [Text], depth: Int) -> Bool {
   parent = @at(path, depth - 1)
   @can_list(path, depth - 1)
     and (parent.children.has(path[depth - 1]) or not parent.tally.is_closed)
-}
-
-// Whether this is what limits the category at this depth: a closed ancestor that doesn't list the
-// next name on the path, or else the nearest total.
-pub spec fn Category.is_limit(self, limit: Limit, path: [Text], depth: Int) -> Bool {
-  match limit {
-    :unlimited => @can_list(path, depth) and @has_no_figures(path, 0, depth)
-    :total(level) => level < depth
-      and @can_list(path, depth)
-      and @at(path, level).tally.stated is not none
-      and @has_no_figures(path, level + 1, depth)
-    :closed(level) => level < depth
-      and not @can_list(path, depth)
-      and @at(path, level).tally.is_closed
-      and not @lists(path, level + 1)
-  }
-}
-
-pub spec fn Category.has_no_figures(self, path: [Text], start: Int, end: Int) -> Bool {
-  every depth in start..end { @at(path, depth).tally.stated is none }
 }
 
 spec fn is_detached(before: Category, after: Category, name: Str) -> Bool {

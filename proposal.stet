@@ -10,6 +10,7 @@ part proofs/proposal
 import ./category { Category, Change, blank, every_category_fits }
 import ./refusal { Refusal }
 import ./range { Amount }
+import ./tally { is_between, no_limit }
 import ./world { World, agrees, example, tally_is_sound, sum_is_allowed }
 
 // An edit that hasn't been made. A depth picks a category on its path, from 0 for the root.

@@ -198,8 +198,7 @@ pub fn Totals.amount(self, path: [Text]) -> Answer {
     result is not :stated(_) and (result is :deduced(_)) == (result.greatest() == result.least())
   }
 
-  place = @root.locate(path)
-  answer.answer_for(place.category.tally, place.room)
+  answer.answer_for(@root.locate(path))
 }
 
 // Returns how much of a category's amount is left after the least that each child can hold, or none
@@ -209,12 +208,12 @@ pub fn Totals.unexplained(self, path: [Text]) -> Amount? {
   claim if result is some(remainder) {
     remainder
       == @least(path) - @root.at(path, path.size).children.keys().sum(name => @least(path + [name]))
-  } by {
-    category.children_hold_at_least(@root, path)
   }
 
   place = @root.locate(path)
-  answer.remainder_for(place.category.tally, place.room)
+  if place.bounds.floor < place.bounds.ceiling { return none }
+  amount = Int(place.bounds.floor)
+  amount - place.category.explained(amount)
 }
 
 // Returns the names of a category's listed children, sorted by their bytes.
@@ -260,7 +259,7 @@ spec fn Totals.propose(self, path: [Text], change: Change) -> Proposal {
 }
 
 // The least amount that `amount` gives for a path.
-pub spec fn Totals.least(self, path: [Text]) -> Int { @root.least_at(path) }
+pub spec fn Totals.least(self, path: [Text]) -> Int { @root.least_at(path, path.size) }
 
 // Whether the category at a path is marked as closed.
 pub spec fn Totals.is_marked(self, path: [Text]) -> Bool {

@@ -6,7 +6,7 @@
 part proofs/world
 
 import ./category { Category, blank, every_category_fits }
-import ./tally { Space }
+import ./tally { is_between }
 
 // A category's true amount, and a part for each listed child, in the order of the children.
 pub spec data World { amount: Int, parts: List<World> }

@@ -4,7 +4,10 @@ part of category
 
 pub proof fn every_category_fits(root: Category, path: [Text], depth: Int) {
   require 0 <= depth <= path.size
-  claim root.space_at(path, depth).admits(root.at(path, depth).tally)
+
+  spec tally = root.at(path, depth).tally
+  claim tally.floor() <= root.least_at(path, depth) <= root.most_at(path, depth) <= tally.ceiling()
+  claim root.least_at(path, depth) <= Int.max_value()
 
   if depth > 0 { every_category_fits(root, path, depth - 1) }
 }
@@ -71,62 +74,10 @@ pub proof fn blank_is_blank_throughout(path: [Text], depth: Int) {
   if 0 < depth <= path.size { blank_is_blank_throughout(path, depth - 1) }
 }
 
-// Children hold at least their floors, unless one is the only outlet for a known amount.
-pub proof fn children_hold_at_least(root: Category, path: [Text]) {
-  spec parent = root.at(path, path.size)
-  spec is_known = parent.tally.stated is not none or root.space_at(path, path.size).is_exact
-  claim parent.children.keys().sum(name => root.least_at(path + [name]))
-    == if is_known and parent.tally.is_closed and parent.tally.loose_children == 1 {
-      root.least_at(path)
-    } else {
-      parent.tally.beneath
-    }
-
-  category = root.at(path, path.size)
-  space = root.space_at(path, path.size)
-  every_category_fits(root, path, path.size)
-  names = category.children.keys()
-  children = category.children.values()
-  has_one_outlet = (category.tally.stated is not none or space.is_exact)
-    and category.tally.is_closed
-    and category.tally.loose_children == 1
-  spare = if has_one_outlet { root.least_at(path) - category.tally.beneath } else { 0 }
-  prove every i, name in names {
-    root.least_at(path + [name])
-      == children[i].tally.floor() + if children[i].tally.is_loose() { spare } else { 0 }
-  } by {
-    ignores_rest(root, path, name, path.size)
-  }
-
-  sum_with_spare(root, path, names, children, spare)
-}
-
-proof fn sum_with_spare(
-  root: Category,
-  path: [Text],
-  names: [Text],
-  children: [Category],
-  spare: Int,
-) {
-  require names.size == children.size
-  require every i, name in names {
-    root.least_at(path + [name])
-      == children[i].tally.floor() + if children[i].tally.is_loose() { spare } else { 0 }
-  }
-
-  claim names.sum(name => root.least_at(path + [name]))
-    == children.sum(child => child.tally.floor())
-      + spare * children.count(child => child.tally.is_loose())
-
-  if names.size > 0 {
-    sum_with_spare(root, path, names[..names.size - 1], children[..names.size - 1], spare)
-  }
-}
-
 proof fn ignores_rest(root: Category, path: [Text], name: Text, depth: Int) {
   require 0 <= depth <= path.size
   claim identical(root.at(path + [name], depth), root.at(path, depth))
-  claim root.space_at(path + [name], depth) == root.space_at(path, depth)
+  claim root.least_at(path + [name], depth) == root.least_at(path, depth)
 
   if depth > 0 { ignores_rest(root, path, name, depth - 1) }
 }

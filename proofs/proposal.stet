@@ -28,12 +28,16 @@ spec fn Proposal.beneath(self, depth: Int) -> Int {
   others + if @figure(depth + 1) is some(figure) { figure } else { @beneath(depth + 1) }
 }
 
-spec fn Proposal.has_outlet(self, depth: Int) -> Bool {
+// The most that could lie beneath a category.
+spec fn Proposal.reach(self, depth: Int) -> Int {
+  claim result >= 0
   decreases @path.size - depth
 
-  not @is_closed(depth)
-    or @untouched(depth).count(child => child.tally.is_loose()) > 0
-    or (depth < @path.size and @figure(depth + 1) is none and @has_outlet(depth + 1))
+  if not @is_closed(depth) { return no_limit }
+  others = @untouched(depth).sum(child => child.tally.ceiling())
+  if depth >= @path.size { return others }
+  others
+    + if @figure(depth + 1) is some(figure) { figure } else { min(@reach(depth + 1), no_limit) }
 }
 
 spec fn Proposal.floor(self, depth: Int) -> Int {
@@ -41,12 +45,12 @@ spec fn Proposal.floor(self, depth: Int) -> Int {
 }
 
 spec fn Proposal.is_loose(self, depth: Int) -> Bool {
-  @figure(depth) is none and @has_outlet(depth)
+  @figure(depth) is none and @reach(depth) > @beneath(depth)
 }
 
 // Whether what's beneath a category could add up to this amount.
 spec fn Proposal.reaches(self, depth: Int, amount: Int) -> Bool {
-  amount == @beneath(depth) or (amount > @beneath(depth) and @has_outlet(depth))
+  is_between(amount, @beneath(depth), @reach(depth))
 }
 
 // Whether each figure on the path, from this depth down, could be reached.
@@ -64,7 +68,7 @@ proof fn tally_after_is_right(root: Category, path: [Text], change: Change) {
   spec tally = root.at(path, path.size).tally_after(change)
   claim tally.stated == proposal.figure(path.size)
   claim tally.beneath == proposal.beneath(path.size)
-  claim tally.has_outlet() == proposal.has_outlet(path.size)
+  claim tally.inside().ceiling == proposal.reach(path.size)
 
   if change is :remove_child(name) { siblings_add_up(root.at(path, path.size), name) }
 }
@@ -102,7 +106,8 @@ proof fn acceptable_fits(proposal: Proposal) {
 proof fn beneath_is_bounded(proposal: Proposal, depth: Int) {
   require 0 <= depth <= proposal.path.size and proposal.fits_from(depth + 1)
   claim proposal.is_least_beneath(depth, proposal.beneath(depth))
-  claim proposal.has_outlet(depth) or proposal.is_greatest_beneath(depth, proposal.beneath(depth))
+  claim proposal.reach(depth) >= no_limit
+    or proposal.is_greatest_beneath(depth, proposal.reach(depth))
 
   least = example_beneath(proposal, depth, proposal.beneath(depth))
   prove proposal.agrees_beneath(least, depth)

@@ -15,9 +15,13 @@ pub proof fn could_be_is_allowed(root: Category, path: [Text], amount: Int) {
   }
 }
 
-// Whether the tallies and the space around them allow this amount at a path.
+// Whether the bounds allow this amount at a path.
 pub spec fn is_allowed(root: Category, path: [Text], amount: Int) -> Bool {
-  root.at(path, path.size).tally.allows(amount) and root.space_at(path, path.size).allows(amount)
+  is_allowed_at(root, path, path.size, amount)
+}
+
+spec fn is_allowed_at(root: Category, path: [Text], depth: Int, amount: Int) -> Bool {
+  is_between(amount, root.least_at(path, depth), root.most_at(path, depth))
 }
 
 // No world has an amount that isn't allowed.
@@ -31,7 +35,7 @@ proof fn is_sound(root: Category, world: World, path: [Text], amount: Int) {
 
 proof fn is_sound_from(root: Category, world: World, path: [Text], depth: Int, amount: Int) {
   require 0 <= depth <= path.size
-  require agrees(world, root.at(path, depth)) and root.space_at(path, depth).allows(world.amount)
+  require agrees(world, root.at(path, depth)) and is_allowed_at(root, path, depth, world.amount)
   require has_amount(world, root.at(path, depth), path[depth..], amount)
   claim is_allowed(root, path, amount)
   decreases path.size - depth
@@ -48,12 +52,13 @@ proof fn is_sound_from(root: Category, world: World, path: [Text], depth: Int, a
   }
 }
 
-// Everything below a category that isn't listed has the same space as it does.
+// Everything below a category that isn't listed has the same bounds as it does.
 proof fn below_unlisted(root: Category, path: [Text], depth: Int) {
   require 0 <= depth <= path.size
-  require identical(root.at(path, depth), blank) and not root.space_at(path, depth).is_exact
+  require identical(root.at(path, depth), blank) and root.least_at(path, depth) == 0
   claim identical(root.at(path, path.size), blank)
-  claim root.space_at(path, path.size) == root.space_at(path, depth)
+  claim root.least_at(path, path.size) == 0
+  claim root.most_at(path, path.size) == root.most_at(path, depth)
   decreases path.size - depth
 
   if depth < path.size { below_unlisted(root, path, depth + 1) }
@@ -115,33 +120,27 @@ proof fn is_tight(root: Category, path: [Text], amount: Int) {
 // Builds a world for the category at this depth, which has the amount at the end of the path.
 spec fn example_from(root: Category, path: [Text], depth: Int, amount: Int) -> World {
   require 0 <= depth <= path.size and is_allowed(root, path, amount)
-  claim agrees(result, root.at(path, depth)) and root.space_at(path, depth).allows(result.amount)
+  claim agrees(result, root.at(path, depth)) and is_allowed_at(root, path, depth, result.amount)
   claim has_amount(result, root.at(path, depth), path[depth..], amount)
   decreases path.size - depth
 
   category = root.at(path, depth)
   if depth == path.size { return example(category, amount) }
 
-  space = root.space_at(path, depth)
+  least = root.least_at(path, depth)
   proof every_category_fits(root, path, depth)
   prove path[depth..][1..] == path[depth + 1..]
   i = category.children.position(path[depth]) else {
     proof below_unlisted(root, path, depth + 1)
-    if category.tally.is_closed { return example(category, total_for(category, space, 0)) }
-    return example(category, total_for(category, space, amount))
+    if category.tally.is_closed { return example(category, least) }
+    return example(category, max(least, category.tally.beneath + amount))
   }
 
   prove identical(category.children.values()[i], root.at(path, depth + 1))
   part = example_from(root, path, depth + 1, amount)
   proof tally_is_sound(part, root.at(path, depth + 1))
   extra = part.amount - root.at(path, depth + 1).tally.floor()
-  example_with(category, total_for(category, space, extra), i, part)
-}
-
-// Picks an amount for a category that has to hold this much more than its children's floors.
-spec fn total_for(category: Category, space: Space, extra: Int) -> Int {
-  if not category.tally.is_loose() { return category.tally.floor() }
-  if space.is_exact { space.most } else { category.tally.beneath + extra }
+  example_with(category, max(least, category.tally.beneath + extra), i, part)
 }
 
 // Builds a world in which the category holds this amount. What the children's floors leave is
