@@ -4,12 +4,12 @@ import ./category { Place }
 import ./range { Amount }
 
 pub type Answer =
-  // Someone stated this amount.
+  // Someone stated exactly this amount.
   | stated(Amount)
-  // Nobody did, but the other figures allow no other.
+  // Nobody did, but the figures allow no other.
   | deduced(Amount)
-  // The least and the greatest that it can be, which differ. With no total above the category,
-  // there's no greatest.
+  // The least and the greatest that it can be, which differ. There's no greatest if nothing limits
+  // the category to what an Int holds.
   | bounded(Amount, Amount?)
 
 pub fn Answer.least(self) -> Amount {
@@ -19,7 +19,7 @@ pub fn Answer.least(self) -> Amount {
   }
 }
 
-// Returns none if nothing limits the amount.
+// Returns none if nothing limits the amount to what an Int holds.
 pub fn Answer.greatest(self) -> Amount? {
   match self {
     :stated(amount) | :deduced(amount) => amount
@@ -40,7 +40,10 @@ Answer is Shown {
 
 // Labels the bounds of a category.
 pub fn answer_for(place: Place) -> Answer {
-  if place.category.tally.stated is some(amount) { return :stated(amount) }
+  if place.category.tally.figure is some(figure) and figure.is_exact() {
+    return :stated(figure.least)
+  }
+
   least = Int(place.bounds.floor)
   greatest = Amount.of(place.bounds.ceiling)
   if greatest == least { :deduced(least) } else { :bounded(least, greatest) }

@@ -4,7 +4,7 @@
 part proofs/category
 
 import ./proposal { Proposal }
-import ./range { Amount }
+import ./range { Amount, Range }
 import ./tally { Span, Tally, no_limit }
 
 pub type Category {
@@ -15,7 +15,7 @@ pub type Category {
   claim @tally.beneath == @children.values().sum(child => child.tally.floor())
   claim @tally.capacity == @children.values().sum(child => child.tally.ceiling())
   claim @tally.loose_children == @children.values().count(child => child.tally.is_loose())
-  // The amounts beneath a category never exceed its total, and can always add up to it.
+  // The amounts beneath a category can always add up to one that its figure allows.
   claim @tally.is_consistent()
 
 // Stands in for any category that isn't listed, since nothing is known about one.
@@ -24,7 +24,7 @@ pub const blank = Category {}
 pub data Place { category: read Category, is_listed: Bool, bounds: Span }
 
 // An edit of one category. Each of them also lists the category and its ancestors, if they're new.
-pub type Change = list | set_figure(Amount?) | set_closed(Bool) | remove_child(Text)
+pub type Change = list | set_figure(Range?) | set_closed(Bool) | remove_child(Text)
 
 // Finds the category at a path below this root, and the bounds that the whole tree gives it.
 pub fn Category.locate(self, path: [Text]) -> Place {
@@ -82,7 +82,7 @@ pub fn Category.explained(self, least: Amount) -> Amount {
 pub fn Category.tally_after(self, change: Change) -> Tally {
   match change {
     :list => @tally
-    :set_figure(stated) => Tally { ..@tally, stated }
+    :set_figure(figure) => Tally { ..@tally, figure }
     :set_closed(is_closed) => Tally { ..@tally, is_closed }
     :remove_child(name) => {
       child = @children.get(name) else return @tally
@@ -210,7 +210,7 @@ pub spec fn Category.can_list(self, path: [Text], depth: Int) -> Bool {
 
 spec fn is_detached(before: Category, after: Category, name: Str) -> Bool {
   child = before.child(name).tally
-  after.tally.stated == before.tally.stated
+  after.tally.figure == before.tally.figure
     and after.tally.is_closed == before.tally.is_closed
     and after.tally.beneath == before.tally.beneath - child.floor()
     and after.tally.loose_children
@@ -229,7 +229,7 @@ spec fn keeps_siblings(before: Category, after: Category, name: Str) -> Bool {
 
 // Whether the figure and the closed mark are what this change makes them.
 pub spec fn is_changed(before: Tally, after: Tally, change: Change) -> Bool {
-  after.stated == (if change is :set_figure(stated) { stated } else { before.stated })
+  after.figure == (if change is :set_figure(figure) { figure } else { before.figure })
     and after.is_closed
       == (if change is :set_closed(is_closed) { is_closed } else { before.is_closed })
 }
@@ -267,7 +267,7 @@ pub spec fn is_edit(before: Category, after: Category, path: [Text], change: Cha
   decreases path.size
 
   if path.first() is some(name) {
-    return after.tally.stated == before.tally.stated
+    return after.tally.figure == before.tally.figure
       and after.tally.is_closed == before.tally.is_closed
       and after.children.has(name)
       and keeps_siblings(before, after, name)

@@ -9,8 +9,8 @@ part proofs/proposal
 
 import ./category { Category, Change, blank, every_category_fits }
 import ./refusal { Refusal }
-import ./range { Amount }
-import ./tally { is_between, no_limit }
+import ./range { Range }
+import ./tally { ceiling_of, is_between, no_limit }
 import ./world { World, agrees, example, tally_is_sound, sum_is_allowed }
 
 // An edit that hasn't been made. A depth picks a category on its path, from 0 for the root.
@@ -31,13 +31,14 @@ pub spec fn Proposal.is_explained_by(self, refusal: Refusal) -> Bool {
   if refusal.reason is not :closed_to(_) and not @root.can_list(@path, @path.size) { return false }
 
   match refusal.reason {
-    :negative => false
-    :exceeded(excess) =>
-      excess > 0 and @figure(depth) is some(total) and @is_least_beneath(depth, total + excess)
+    :negative | :least_above_greatest => false
+    :exceeded(excess) => excess > 0
+      and @figure(depth)?.greatest is some(greatest)
+      and @is_least_beneath(depth, greatest + excess)
     :short(shortfall) => shortfall > 0
       and @is_closed(depth)
-      and @figure(depth) is some(total)
-      and @is_greatest_beneath(depth, total - shortfall)
+      and @figure(depth) is some(figure)
+      and @is_greatest_beneath(depth, figure.least - shortfall)
     :closed_to(name) =>
       @path.get(depth) == name and @is_closed(depth) and not @root.lists(@path, depth + 1)
     :too_large => depth == 0 and (any world: World { @agrees(world) }) and every world: World {
@@ -83,13 +84,13 @@ spec fn Proposal.agrees_beneath(self, world: World, depth: Int) -> Bool {
 }
 
 spec fn Proposal.keeps_figure(self, world: World, depth: Int) -> Bool {
-  if @figure(depth) is some(figure) { world.amount == figure }
+  if @figure(depth) is some(figure) { figure.has(world.amount) }
 }
 
 // The figure that a category would have.
-spec fn Proposal.figure(self, depth: Int) -> Amount? {
+spec fn Proposal.figure(self, depth: Int) -> Range? {
   if depth == @path.size and @change is :set_figure(figure) { return figure }
-  @root.at(@path, depth).tally.stated
+  @root.at(@path, depth).tally.figure
 }
 
 // Whether a category would be closed.

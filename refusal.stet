@@ -2,19 +2,22 @@
 
 import json
 import ./category { Category, Change, blank }
-import ./range { Amount }
-import ./tally { Span, no_limit }
+import ./range { Range }
+import ./tally { Span, ceiling_of }
 
 pub type Reason =
-  // The amount is below zero.
+  // The amount, or an end of the range, is below zero.
   | negative
-  // The amounts beneath the category would exceed its total by this much.
+  // The range's ends are the wrong way round.
+  | least_above_greatest
+  // The amounts beneath the category would exceed its figure's greatest by this much.
   | exceeded(Int)
-  // The category would be closed, with amounts beneath it that fall this far short of its total.
+  // The category would be closed, with amounts beneath it that fall this far short of its figure's
+  // least.
   | short(Int)
   // The category is closed, and doesn't list a child of this name.
   | closed_to(Text)
-  // The figures would add up to more than an Int can hold.
+  // The least that the figures could add up to would be more than an Int can hold.
   | too_large
 
 // An edit that was refused, and so changed nothing. The category is the one whose rule would have
@@ -26,6 +29,7 @@ Refusal is Shown {
     name = if @category.is_empty() { whole_map } else { @category.map(printed).join(" > ") }
     match @reason {
       :negative => "{name}: an amount can't be negative"
+      :least_above_greatest => "{name}: a range's least can't be above its greatest"
       :exceeded(excess) => "{name}: the amounts beneath it would exceed its total by {excess}"
       :short(shortfall) =>
         "{name}: the amounts beneath it would fall {shortfall} short of its total"
@@ -65,11 +69,11 @@ pub fn check(root: Category, path: [Text], change: Change) fails Refusal {
   }
 
   edited = current.tally_after(change)
-  var span = fit(path, edited.stated, edited.inside())
+  var span = fit(path, edited.figure, edited.inside())
   for depth, parent in reverse ancestors {
     others = parent.tally.beside(current.tally)
     inside = Span { floor: others.floor + span.floor, ceiling: others.ceiling + span.ceiling }
-    span = fit(path[..depth], parent.tally.stated, inside)
+    span = fit(path[..depth], parent.tally.figure, inside)
     current = parent
   }
 
@@ -77,15 +81,15 @@ pub fn check(root: Category, path: [Text], change: Change) fails Refusal {
 }
 
 // Returns what a category could hold, given its figure and what could lie beneath it.
-fn fit(category: [Text], figure: Amount?, inside: Span) -> Span fails Refusal {
-  total = figure else return Span { floor: inside.floor, ceiling: min(inside.ceiling, no_limit) }
-  if inside.floor > total {
-    fail Refusal { category, reason: :exceeded(Int(inside.floor - total)) }
+fn fit(category: [Text], figure: Range?, inside: Span) -> Span fails Refusal {
+  least = figure?.least else 0
+  if figure?.greatest is some(greatest) and inside.floor > greatest {
+    fail Refusal { category, reason: :exceeded(Int(inside.floor - greatest)) }
   }
 
-  if inside.ceiling < total {
-    fail Refusal { category, reason: :short(Int(total - inside.ceiling)) }
+  if inside.ceiling < least {
+    fail Refusal { category, reason: :short(Int(least - inside.ceiling)) }
   }
 
-  Span { floor: total, ceiling: total }
+  Span { floor: max(least, inside.floor), ceiling: min(ceiling_of(figure), inside.ceiling) }
 }

@@ -1,7 +1,7 @@
 // The arithmetic of one category: what it and the figures beneath it say about its amount, and what
 // that leaves for each of its children.
 
-import ./range { Amount }
+import ./range { Amount, Range }
 
 // Stands for every amount that's more than an Int holds. No figure is that large, so nothing needs
 // to tell them apart, and a sum of ceilings can't grow with the depth of the tree.
@@ -10,12 +10,17 @@ pub const no_limit = i128(Int.max_value()) + 1
 // The least and the most that something can hold. A ceiling of `no_limit` or more is no limit.
 pub data Span { floor: i128, ceiling: i128 }
 
+// The most that a figure allows.
+pub fn ceiling_of(figure: Range?) -> i128 {
+  if figure?.greatest is some(greatest) { greatest } else { no_limit }
+}
+
 // This holds the ceilings of more children than a category can have.
 type Capacity = i128 where 0 <= it <= no_limit * no_limit
 
 // All that matters about a category and its descendants, seen from outside it.
 pub data Tally {
-  stated: Amount? = none,
+  figure: Range? = none,
   is_closed: Bool = false,
   // The sum of the children's floors.
   beneath: Amount = 0,
@@ -25,12 +30,10 @@ pub data Tally {
 }
 
 // The least that the category can hold, going only by itself and its descendants.
-pub fn Tally.floor(self) -> Amount { @stated else @beneath }
+pub fn Tally.floor(self) -> Amount { max(@figure?.least else 0, @beneath) }
 
 // The most that it can hold, or `no_limit`.
-pub fn Tally.ceiling(self) -> i128 {
-  if @stated is some(total) { total } else { min(@inside().ceiling, no_limit) }
-}
+pub fn Tally.ceiling(self) -> i128 { min(ceiling_of(@figure), @inside().ceiling) }
 
 // What can lie beneath the category, whatever its own figure says.
 pub fn Tally.inside(self) -> Span {

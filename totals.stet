@@ -34,24 +34,26 @@ pub fn Totals.new() -> Totals {
   Totals { root: category.blank }
 }
 
-// States a category's total, or corrects the one that was stated before.
+// States a category's exact total, in place of any figure that it had.
 pub fn Totals.state(edit self, path: [Text], amount: Int) fails Refusal {
-  claim if succeeds { @figure_at(path) == amount } else { identical(self, old self) }
+  claim if succeeds { @figure_at(path) == Range.exactly(amount) } else { identical(self, old self) }
   claim @keeps_figures(old self, except: path) and @keeps_marks(old self, except: none)
   claim if succeeds { @also_lists(old self, path) }
 
   // A figure or a correction is accepted just when it leaves the figures possible.
-  claim succeeds == (amount >= 0 and (old self).propose(path, :set_figure(amount)).is_acceptable())
+  claim succeeds
+    == (amount >= 0
+      and (old self).propose(path, :set_figure(Range.exactly(amount))).is_acceptable())
   claim if fails refusal {
     if amount < 0 {
       refusal.category == path and refusal.reason is :negative
     } else {
-      (old self).propose(path, :set_figure(amount)).is_explained_by(refusal)
+      (old self).propose(path, :set_figure(Range.exactly(amount))).is_explained_by(refusal)
     }
   }
 
   // A report that arrives twice is never turned away.
-  claim if (old self).figure_at(path) == amount { succeeds }
+  claim if amount >= 0 and (old self).figure_at(path) == Range.exactly(amount) { succeeds }
 
   // A first figure is never turned away as impossible if it could be the true amount.
   claim if (old self).figure_at(path) is none and (old self).could_be(path, amount) {
@@ -60,14 +62,21 @@ pub fn Totals.state(edit self, path: [Text], amount: Int) fails Refusal {
     world.could_be_is_allowed(old @root, path, amount)
   }
 
-  if amount < 0 { fail Refusal { category: path, reason: :negative } }
-  @change(path, :set_figure(amount))
+  @state_range(path, amount, amount)
+}
+
+// States that a category's total is within a range, which includes both ends. Leave the greatest
+// out for "at least 500". It replaces any figure that the category had.
+pub fn Totals.state_range(edit self, path: [Text], least: Int, greatest: Int? = none)
+    fails Refusal {
+  figure = range.between(least, greatest) catch reason { fail Refusal { category: path, reason } }
+  @change(path, :set_figure(figure))
 }
 
 // Takes back a category's figure and returns it, or returns none if it had none. The category stays
 // listed, so its amount becomes unknown and not zero.
 pub fn Totals.withdraw(edit self, path: [Text]) -> ignorable Range? {
-  claim result == (old self).figure(path) and @figure_at(path) is none
+  claim result == (old self).figure_at(path) and @figure_at(path) is none
   claim @keeps_figures(old self, except: path) and @keeps_marks(old self, except: none)
   claim every other: List<Text> { @lists(other) == (old self).lists(other) } by {
     category.unlisted_is_blank(old @root, other, path)
@@ -163,7 +172,9 @@ fn Totals.change(edit self, path: [Text], change: Change) fails Refusal {
 
 // Returns a category's figure as it was stated, however the others narrow its amount.
 pub fn Totals.figure(self, path: [Text]) -> Range? {
-  Range.exactly(try @root.locate(path).category.tally.stated)
+  claim result == @figure_at(path)
+
+  @root.locate(path).category.tally.figure
 }
 
 // Returns the least and the greatest possible amount at any path, whether or not it's listed.
@@ -191,9 +202,10 @@ pub fn Totals.amount(self, path: [Text]) -> Answer {
 
   claim result.least() == @least(path)
 
-  // It's called stated just when it was, and otherwise deduced just when its bounds meet.
-  claim if @figure_at(path) is some(figure) {
-    result == :stated(figure)
+  // It's called stated just when its figure is exact, and otherwise deduced just when its bounds
+  // meet.
+  claim if @figure_at(path) is some(figure) and figure.greatest == figure.least {
+    result == :stated(figure.least)
   } else {
     result is not :stated(_) and (result is :deduced(_)) == (result.greatest() == result.least())
   }
@@ -243,8 +255,8 @@ pub fn Totals.is_closed(self, path: [Text]) -> Bool {
 // The claims above are written in these terms.
 
 // The figure that's stated at a path.
-pub spec fn Totals.figure_at(self, path: [Text]) -> Amount? {
-  @root.at(path, path.size).tally.stated
+pub spec fn Totals.figure_at(self, path: [Text]) -> Range? {
+  @root.at(path, path.size).tally.figure
 }
 
 // Whether there's a way to give every category an amount that agrees with all the figures and

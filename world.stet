@@ -18,7 +18,7 @@ pub spec fn agrees(world: World, category: Category) -> Bool {
     and (every i, part in world.parts { agrees(part, children[i]) })
     and world.unlisted() >= 0
     and (not category.tally.is_closed or world.unlisted() == 0)
-    and (category.tally.stated is none or category.tally.stated == world.amount)
+    and if category.tally.figure is some(figure) { figure.has(world.amount) }
 }
 
 // Whether the world can have this amount at a path. A path that isn't listed can have any share of

@@ -25,7 +25,7 @@ spec fn Proposal.beneath(self, depth: Int) -> Int {
 
   others = @untouched(depth).sum(child => child.tally.floor())
   if depth >= @path.size { return others }
-  others + if @figure(depth + 1) is some(figure) { figure } else { @beneath(depth + 1) }
+  others + max(@figure(depth + 1)?.least else 0, @beneath(depth + 1))
 }
 
 // The most that could lie beneath a category.
@@ -36,17 +36,14 @@ spec fn Proposal.reach(self, depth: Int) -> Int {
   if not @is_closed(depth) { return no_limit }
   others = @untouched(depth).sum(child => child.tally.ceiling())
   if depth >= @path.size { return others }
-  others
-    + if @figure(depth + 1) is some(figure) { figure } else { min(@reach(depth + 1), no_limit) }
+  others + min(ceiling_of(@figure(depth + 1)), @reach(depth + 1))
 }
 
 spec fn Proposal.floor(self, depth: Int) -> Int {
-  if @figure(depth) is some(figure) { figure } else { @beneath(depth) }
+  max(@figure(depth)?.least else 0, @beneath(depth))
 }
 
-spec fn Proposal.is_loose(self, depth: Int) -> Bool {
-  @figure(depth) is none and @reach(depth) > @beneath(depth)
-}
+spec fn Proposal.ceiling(self, depth: Int) -> Int { min(ceiling_of(@figure(depth)), @reach(depth)) }
 
 // Whether what's beneath a category could add up to this amount.
 spec fn Proposal.reaches(self, depth: Int, amount: Int) -> Bool {
@@ -55,7 +52,11 @@ spec fn Proposal.reaches(self, depth: Int, amount: Int) -> Bool {
 
 // Whether each figure on the path, from this depth down, could be reached.
 spec fn Proposal.fits_from(self, top: Int) -> Bool {
-  every depth in top..=@path.size { @reaches(depth, @floor(depth)) }
+  every depth in top..=@path.size { @fits_at(depth) }
+}
+
+spec fn Proposal.fits_at(self, depth: Int) -> Bool {
+  if @figure(depth) is some(figure) { figure.has(@floor(depth)) and figure.least <= @reach(depth) }
 }
 
 // Whether the edit would leave a tree that can be built.
@@ -66,7 +67,7 @@ pub spec fn Proposal.fits(self) -> Bool {
 proof fn tally_after_is_right(root: Category, path: [Text], change: Change) {
   spec proposal = Proposal { root, path, change }
   spec tally = root.at(path, path.size).tally_after(change)
-  claim tally.stated == proposal.figure(path.size)
+  claim tally.figure == proposal.figure(path.size)
   claim tally.beneath == proposal.beneath(path.size)
   claim tally.inside().ceiling == proposal.reach(path.size)
 
@@ -146,7 +147,7 @@ spec fn example_beneath(proposal: Proposal, depth: Int, amount: Int) -> World {
   spare = if proposal.is_closed(depth) { amount - proposal.beneath(depth) } else { 0 }
   if depth == proposal.path.size { return World { amount, parts: example_parts(others, spare) } }
 
-  extra = if proposal.is_loose(depth + 1) { spare } else { 0 }
+  extra = min(spare, proposal.ceiling(depth + 1) - proposal.floor(depth + 1))
   part = example_beneath(proposal, depth + 1, proposal.floor(depth + 1) + extra)
   World { amount, parts: example_parts(others, spare - extra) + [part] }
 }
