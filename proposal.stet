@@ -31,7 +31,7 @@ pub spec fn Proposal.is_explained_by(self, refusal: Refusal) -> Bool {
   if refusal.reason is not :closed_to(_) and not @root.can_list(@path, @path.size) { return false }
 
   match refusal.reason {
-    :negative | :least_above_greatest => false
+    :negative | :least_above_greatest | :unit_below_one | :not_a_multiple => false
     :exceeded(excess) => excess > 0
       and @figure(depth)?.greatest is some(greatest)
       and @is_least_beneath(depth, greatest + excess)

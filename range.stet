@@ -35,6 +35,35 @@ pub fn between(least: Int, greatest: Int?) -> Range fails Reason {
   Range { least, greatest: end }
 }
 
+// Returns the amounts that round to a value, with halves going up, or says what's wrong with it.
+pub fn rounded(value: Int, unit: Int) -> Range fails Reason {
+  claim if value < 0 {
+    fails :negative
+  } else if unit < 1 {
+    fails :unit_below_one
+  } else if value % unit != 0 {
+    fails :not_a_multiple
+  } else {
+    succeeds
+  }
+
+  // It has the amounts from half a unit below the value to just under half a unit above it.
+  claim if succeeds {
+    result.greatest is not none
+      and every amount: Amount { result.has(amount) == (-unit <= 2 * (amount - value) < unit) }
+  }
+
+  if value < 0 { fail :negative }
+  if unit < 1 { fail :unit_below_one }
+  if value % unit != 0 { fail :not_a_multiple }
+
+  // A range is cut off where amounts end.
+  Range {
+    least: max(value - unit / 2, 0),
+    greatest: value + min((unit - 1) / 2, Int.max_value() - value),
+  }
+}
+
 pub spec fn Range.has(self, amount: Int) -> Bool {
   @least <= amount and if @greatest is some(greatest) { amount <= greatest }
 }

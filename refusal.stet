@@ -6,10 +6,14 @@ import ./range { Range }
 import ./tally { Span, ceiling_of }
 
 pub type Reason =
-  // The amount, or an end of the range, is below zero.
+  // The amount, the rounded value or an end of the range is below zero.
   | negative
   // The range's ends are the wrong way round.
   | least_above_greatest
+  // The unit of a rounded figure is zero or negative.
+  | unit_below_one
+  // Nothing rounds to the value, since it isn't a multiple of its unit.
+  | not_a_multiple
   // The amounts beneath the category would exceed its figure's greatest by this much.
   | exceeded(Int)
   // The category would be closed, with amounts beneath it that fall this far short of its figure's
@@ -30,6 +34,8 @@ Refusal is Shown {
     match @reason {
       :negative => "{name}: an amount can't be negative"
       :least_above_greatest => "{name}: a range's least can't be above its greatest"
+      :unit_below_one => "{name}: a rounded figure's unit can't be below 1"
+      :not_a_multiple => "{name}: a rounded figure has to be a multiple of its unit"
       :exceeded(excess) => "{name}: the amounts beneath it would exceed its total by {excess}"
       :short(shortfall) =>
         "{name}: the amounts beneath it would fall {shortfall} short of its total"

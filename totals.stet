@@ -73,6 +73,13 @@ pub fn Totals.state_range(edit self, path: [Text], least: Int, greatest: Int? = 
   @change(path, :set_figure(figure))
 }
 
+// States that a category's total rounds to a value, to the nearest unit, with halves going up. It's
+// kept as a range, and replaces any figure that the category had.
+pub fn Totals.state_rounded(edit self, path: [Text], value: Int, unit: Int) fails Refusal {
+  figure = range.rounded(value, unit) catch reason { fail Refusal { category: path, reason } }
+  @change(path, :set_figure(figure))
+}
+
 // Takes back a category's figure and returns it, or returns none if it had none. The category stays
 // listed, so its amount becomes unknown and not zero.
 pub fn Totals.withdraw(edit self, path: [Text]) -> ignorable Range? {
