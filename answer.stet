@@ -1,7 +1,7 @@
 // What the map says about the amount at a path.
 
 import ./category { Place }
-import ./range { Amount }
+import ./range { Amount, Range }
 
 pub type Answer =
   // Someone stated exactly this amount.
@@ -47,4 +47,13 @@ pub fn answer_for(place: Place) -> Answer {
   least = Int(place.bounds.floor)
   greatest = Amount.of(place.bounds.ceiling)
   if greatest == least { :deduced(least) } else { :bounded(least, greatest) }
+}
+
+// Returns the bounds of a category, each less the least that its children can hold.
+pub fn remainder_for(place: Place) -> Range {
+  least = Int(place.bounds.floor)
+  explained = place.category.explained(least)
+  greatest = Amount.of(place.bounds.ceiling)
+    else return Range { least: least - explained, greatest: none }
+  Range { least: least - explained, greatest: greatest - explained }
 }

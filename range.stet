@@ -1,4 +1,4 @@
-// A range of amounts, which is what a figure says of its category.
+// A range of amounts, such as a figure or the bounds of a remainder.
 
 import ./refusal { Reason }
 

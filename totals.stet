@@ -220,19 +220,27 @@ pub fn Totals.amount(self, path: [Text]) -> Answer {
   answer.answer_for(@root.locate(path))
 }
 
+// Returns the bounds of what's left of a category's amount after the least that each listed child
+// can hold, for any path. It has no greatest if the amount has none.
+pub fn Totals.remainder(self, path: [Text]) -> Range {
+  claim result.least == @amount(path).least() - @explained(path)
+  claim if @amount(path).greatest() is some(greatest) {
+    result.greatest is some(most) and most == greatest - @explained(path)
+  } else {
+    result.greatest is none
+  }
+
+  answer.remainder_for(@root.locate(path))
+}
+
 // Returns how much of a category's amount is left after the least that each child can hold, or none
 // if that amount is only bounded. An amount that's deduced for a child counts as explained.
 pub fn Totals.unexplained(self, path: [Text]) -> Amount? {
   claim (result is none) == (@amount(path) is :bounded(_, _))
-  claim if result is some(remainder) {
-    remainder
-      == @least(path) - @root.at(path, path.size).children.keys().sum(name => @least(path + [name]))
-  }
+  claim if result is some(remainder) { remainder == @least(path) - @explained(path) }
 
   place = @root.locate(path)
-  if place.bounds.floor < place.bounds.ceiling { return none }
-  amount = Int(place.bounds.floor)
-  amount - place.category.explained(amount)
+  if place.bounds.floor < place.bounds.ceiling { none } else { answer.remainder_for(place).least }
 }
 
 // Returns the names of a category's listed children, sorted by their bytes.
@@ -279,6 +287,11 @@ spec fn Totals.propose(self, path: [Text], change: Change) -> Proposal {
 
 // The least amount that `amount` gives for a path.
 pub spec fn Totals.least(self, path: [Text]) -> Int { @root.least_at(path, path.size) }
+
+// The sum of the least amounts of the listed children.
+pub spec fn Totals.explained(self, path: [Text]) -> Int {
+  @root.at(path, path.size).children.keys().sum(name => @least(path + [name]))
+}
 
 // Whether the category at a path is marked as closed.
 pub spec fn Totals.is_marked(self, path: [Text]) -> Bool {

@@ -124,3 +124,24 @@ test "least amounts can add up to the largest Int, and no further" {
   expect totals.amount(["A"]) == :deduced(most) and totals.amount(["B"]) == :deduced(0)
   expect totals.state_range(["B"], most) fails Refusal { category: [], reason: :exceeded(most) }
 }
+
+test "a remainder has no greatest just when its amount has none" {
+  var totals = Totals.new()
+  totals.state_range(["A"], 0, most)
+  totals.state(["B"], 1)
+  expect totals.remainder([]) == Range { least: 0, greatest: none }
+  totals.close([])
+  expect totals.remainder([]) == Range { least: 0, greatest: none }
+  totals.state_range(["A"], 0, most - 1)
+  expect totals.remainder([]) == Range { least: 0, greatest: most - 1 }
+  expect totals.remainder(["C"]) == Range.exactly(0)
+}
+
+test "a child with no figure explains what a suppressed sibling can't hold" {
+  var totals = Totals.new()
+  totals.state([], 10)
+  totals.state_range(["Bath"], 1, 4)
+  totals.list(["Cork"])
+  totals.close([])
+  expect totals.unexplained([]) == 3 and totals.remainder([]) == Range.exactly(3)
+}

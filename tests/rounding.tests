@@ -22,6 +22,7 @@ test "a rounded table can be closed, though its figures don't add up" {
   expect totals.amount([]) == :bounded(995, 1002)
   expect totals.amount(["North"]) == :bounded(327, 334)
   expect totals.figure(["North"]) == Range { least: 325, greatest: 334 }
+  expect totals.remainder([]) == Range { least: 14, greatest: 21 }
   expect totals.unexplained([]) is none
 
   totals.state([], 1000)
@@ -30,6 +31,20 @@ test "a rounded table can be closed, though its figures don't add up" {
   totals.state([], 1002)
   expect totals.amount(["North"]) == :deduced(334)
   expect totals.state([], 1003) fails Refusal { category: [], reason: :short(1) }
+}
+
+test "a rounded total bounds the remainders beneath it, listed or not" {
+  var totals = Totals.new()
+  totals.state_rounded([], 1000, 100)
+  totals.state(["North"], 400)
+  totals.state(["South", "Bath"], 150)
+  totals.close([])
+  expect totals.amount(["South"]) == :bounded(550, 649)
+  expect totals.remainder(["South"]) == Range { least: 400, greatest: 499 }
+  expect totals.unexplained(["South"]) is none
+  expect totals.remainder([]) == Range { least: 0, greatest: 99 }
+  expect totals.amount(["South", "Wells"]) == :bounded(0, 499)
+  expect totals.remainder(["South", "Wells"]) == Range { least: 0, greatest: 499 }
 }
 
 test "a rounded figure reads back as a range, which is cut off where amounts end" {
