@@ -2,7 +2,7 @@
 // question by trying every amount.
 
 import random
-import totals { Answer, Reason, Refusal, Totals }
+import totals { Answer, Range, Reason, Refusal, Totals }
 
 // There are few paths and figures, so that steps often meet.
 const few_paths: List<List<Text>> = [
@@ -20,7 +20,19 @@ const few_paths: List<List<Text>> = [
 type Pick = Int where 0 <= it <= 8
 type Figure = Int where -1 <= it <= 4
 
-type Action = state(Figure) | withdraw | list | close | reopen | remove
+// A value of 4 could be rounded from 5, which is more than a figure may be here.
+type Rounded = Int where -1 <= it <= 3
+
+type Action =
+  | state(Figure)
+  | state_range(Figure, Figure?)
+  | state_rounded(Rounded, Figure)
+  | withdraw
+  | list
+  | close
+  | reopen
+  | remove
+
 data Step { action: Action, path: List<Text> }
 
 // Stands for every amount that's more than the figures on five leaves could add up to.
@@ -44,7 +56,17 @@ fn members(amounts: u64) -> List<Int> {
   List.filled_by(huge + 1, amount => amount).filter(amount => (amounts & only(amount)) != 0)
 }
 
-type Facts { figure: Int? = none, is_closed: Bool = false }
+fn amounts_where(is_member: fn(Int) -> Bool) -> u64 {
+  var all: u64 = 0
+  for amount in 0..=huge {
+    if is_member(amount) { all |= only(amount) }
+  }
+
+  all
+}
+
+// A figure is the set of amounts that it allows.
+type Facts { figure: u64? = none, is_closed: Bool = false }
 
 // The model counts in units, so that a search of a few amounts can check figures of any size.
 type Model { listed: Map<List<Text>, Facts>, unit: Int }
@@ -72,7 +94,7 @@ fn Model.amounts(self, path: [Text], probe: [Text], allowed: u64) -> u64 {
     }
   }
 
-  if facts.figure is some(figure) { amounts &= only(figure) }
+  if facts.figure is some(figure) { amounts &= figure }
   if path == probe { amounts & allowed } else { amounts }
 }
 
@@ -84,10 +106,23 @@ fn Model.misfit(self, path: [Text]) -> Reason {
   var model = self
   model.listed[path].figure = none
   possible = members(model.amounts(path, path, any_amount))
-  nearest = possible.min_by(amount => (amount - figure).abs()) else panic("a child is impossible")
-  gap = (nearest - figure).abs() * @unit
-  if nearest > figure { :exceeded(gap) } else { :short(gap) }
+  allowed = members(figure)
+  gaps = possible.flat_map(amount => allowed.map(target => amount - target))
+  gap = gaps.min_by(gap => gap.abs()) else panic("a child is impossible")
+  if gap > 0 { :exceeded(gap * @unit) } else { :short(-gap * @unit) }
 }
+
+// Returns the ends of some amounts, with no greatest if it's more than an Int holds.
+fn Model.range(self, amounts: [Int]) -> Range {
+  least = amounts.first() else panic("the model only keeps possible facts")
+  greatest = amounts[amounts.size - 1]
+  Range {
+    least: least * @unit,
+    greatest: if greatest == huge { none } else { greatest.checked_mul(@unit) },
+  }
+}
+
+fn Model.figure(self, path: [Text]) -> Range? { @range(members(try @facts(path).figure)) }
 
 fn Model.list(edit self, path: [Text]) fails Refusal {
   for size in 1..=path.size {
@@ -101,7 +136,7 @@ fn Model.list(edit self, path: [Text]) fails Refusal {
 }
 
 fn Model.answer(self, path: [Text]) -> Answer {
-  if @facts(path).figure is some(figure) { return :stated(figure * @unit) }
+  if members(@facts(path).figure else any_amount) is [amount] { return :stated(amount * @unit) }
 
   var model = self
   model.list(path) catch _ { return :deduced(0) }
@@ -110,18 +145,17 @@ fn Model.answer(self, path: [Text]) -> Answer {
     if model.amounts([], path, only(amount)) != 0 { possible.push(amount) }
   }
 
-  match possible {
-    [] => panic("the model only keeps possible facts")
-    [amount] => :deduced(amount * @unit)
-    [least, .., greatest] =>
-      :bounded(least * @unit, if greatest == huge { none } else { greatest * @unit })
-  }
+  bounds = @range(possible)
+  if possible.size == 1 { :deduced(bounds.least) } else { :bounded(bounds.least, bounds.greatest) }
 }
 
-fn Model.unexplained(self, path: [Text]) -> Int? {
+fn Model.remainder(self, path: [Text]) -> Range {
   answer = @answer(path)
-  if answer is :bounded(_, _) { return none }
-  answer.least() - @children(path).sum(child => @answer(child).least())
+  explained = @children(path).sum(child => @answer(child).least())
+  Range {
+    least: answer.least() - explained,
+    greatest: answer.greatest().map(greatest => greatest - explained),
+  }
 }
 
 // Takes a step, or else refuses it and names the deepest category that it would make impossible.
@@ -141,13 +175,33 @@ fn Model.take_step(edit self, step: Step) -> Refusal? {
   none
 }
 
+fn Model.state(edit self, path: [Text], figure: u64) fails Refusal {
+  @list(path)
+  @listed[path].figure = figure
+}
+
 fn Model.record(edit self, step: Step) fails Refusal {
   path = step.path
   match step.action {
     :state(figure) => {
       if figure < 0 { fail Refusal { category: path, reason: :negative } }
-      @list(path)
-      @listed[path].figure = figure
+      @state(path, only(figure))
+    }
+    :state_range(least, greatest) => {
+      end = greatest else huge
+      if least < 0 or end < 0 { fail Refusal { category: path, reason: :negative } }
+      if least > end {
+        fail Refusal { category: path, reason: :least_above_greatest }
+      }
+
+      @state(path, amounts_where(amount => least <= amount <= end))
+    }
+    :state_rounded(value, unit) => {
+      if value < 0 { fail Refusal { category: path, reason: :negative } }
+      if unit < 1 { fail Refusal { category: path, reason: :unit_below_one } }
+      figure = amounts_where(amount => (2 * amount + unit) / (2 * unit) * unit == value)
+      if figure == 0 { fail Refusal { category: path, reason: :not_a_multiple } }
+      @state(path, figure)
     }
     :withdraw => if edit @listed.get(path) is some(facts) { facts.figure = none }
     :list => @list(path)
@@ -164,6 +218,10 @@ fn Model.record(edit self, step: Step) fails Refusal {
 fn take_step(edit totals: Totals, step: Step, unit: Int) fails Refusal {
   match step.action {
     :state(figure) => totals.state(step.path, figure * unit)
+    :state_range(least, greatest) =>
+      totals.state_range(step.path, least * unit, greatest.map(end => end * unit))
+    // Rounding doesn't scale, so only tests that count in ones take this step.
+    :state_rounded(value, nearest) => totals.state_rounded(step.path, value, nearest)
     :withdraw => _ = totals.withdraw(step.path)
     :list => totals.list(step.path)
     :close => totals.close(step.path)
@@ -184,8 +242,13 @@ fn compare(steps: [Step], paths: [List<Text>], unit: Int = 1) {
     expect refusal_of(edit totals, step, unit) == model.take_step(step)
 
     for path in paths {
-      expect totals.amount(path) == model.answer(path)
-      expect totals.unexplained(path) == model.unexplained(path)
+      answer = model.answer(path)
+      remainder = model.remainder(path)
+      expect totals.amount(path) == answer
+      expect totals.remainder(path) == remainder
+      expect totals.unexplained(path)
+        == if answer is :bounded(_, _) { none } else { remainder.least }
+      expect totals.figure(path) == model.figure(path)
       expect totals.is_listed(path) == model.listed.has(path)
       expect totals.is_closed(path) == model.facts(path).is_closed
       expect totals.children(path) == model.children(path).map(child => child[path.size]).sorted()
@@ -259,4 +322,34 @@ test "it agrees on a tree from any seed" (seed: Int) {
   var rng = random.new(seed)
   paths = random_paths(edit rng)
   compare(random_steps(edit rng, paths), paths)
+}
+
+// Widens most of the exact figures into ranges.
+fn with_ranges(edit rng: random.Rng, steps: [Step]) -> List<Step> {
+  steps.map(step => {
+    :state(figure) = step.action else return step
+    least = rng.below(figure + 1)
+    action: Action = match rng.below(6) {
+      0 => :state(figure)
+      1 => :state_range(least, none)
+      else => :state_range(least, figure)
+    }
+
+    Step { ..step, action }
+  })
+}
+
+// Sums of the larger units pass the limit of an Int.
+test "it agrees on ranges of any size" {
+  unit = each(1, Int.max_value() / 7, Int.max_value() / 4)
+  var rng = random.new(each(200..250))
+  steps = random_steps(edit rng, few_paths)
+  compare(with_ranges(edit rng, steps), few_paths, unit)
+}
+
+test "it agrees on ranges in a tree from any seed" (seed: Int) {
+  var rng = random.new(seed)
+  paths = random_paths(edit rng)
+  steps = random_steps(edit rng, paths)
+  compare(with_ranges(edit rng, steps), paths)
 }
