@@ -21,10 +21,26 @@ pub type Category {
 // Stands in for any category that isn't listed, since nothing is known about one.
 pub const blank = Category {}
 
-pub data Place { category: read Category, is_listed: Bool, bounds: Span }
+pub data Place { category: read Category, bounds: Span }
 
 // An edit of one category. Each of them also lists the category and its ancestors, if they're new.
 pub type Change = list | set_figure(Range?) | set_closed(Bool) | remove_child(Text)
+
+// Finds the category at a path below this root, if it's listed.
+pub fn Category.find(self, path: [Text]) -> read Category? {
+  from self
+  claim (result is not none) == @lists(path, path.size)
+  claim identical(result else blank, @at(path, path.size))
+
+  var current: read Category = self
+  for depth, name in path {
+    invariant identical(current, @at(path, depth)) and @lists(path, depth)
+
+    current = try current.children.get(name)
+  }
+
+  current
+}
 
 // Finds the category at a path below this root, and the bounds that the whole tree gives it.
 pub fn Category.locate(self, path: [Text]) -> Place {
@@ -32,20 +48,18 @@ pub fn Category.locate(self, path: [Text]) -> Place {
   claim identical(result.category, @at(path, path.size))
   claim result.bounds.floor == @least_at(path, path.size)
   claim result.bounds.ceiling == @most_at(path, path.size)
-  claim result.is_listed == @lists(path, path.size)
 
   whole = Span { floor: @tally.floor(), ceiling: @tally.ceiling() }
-  var place = Place { category: self, is_listed: true, bounds: whole }
+  var place = Place { category: self, bounds: whole }
   for depth, name in path {
     invariant identical(place.category, @at(path, depth))
     invariant place.bounds.floor == @least_at(path, depth)
     invariant place.bounds.ceiling == @most_at(path, depth)
-    invariant place.is_listed == @lists(path, depth)
 
     parent = place.category
     if parent.children.get(name) is some(child) {
       bounds = parent.tally.share(place.bounds, child.tally)
-      place = Place { category: child, is_listed: true, bounds }
+      place = Place { category: child, bounds }
     } else {
       bounds = if parent.tally.is_closed {
         Span { floor: 0, ceiling: 0 }
@@ -53,7 +67,7 @@ pub fn Category.locate(self, path: [Text]) -> Place {
         parent.tally.share(place.bounds, blank.tally)
       }
 
-      place = Place { category: blank, is_listed: false, bounds }
+      place = Place { category: blank, bounds }
     }
   }
 
@@ -106,6 +120,7 @@ pub fn Category.apply(edit self, path: [Text], change: Change) {
 
   spec root = self
   var ancestors = List<Category>(), current = replace(edit self, Category {})
+  ancestors.reserve(path.size)
   for depth, name in path {
     invariant identical(current, root.at(path, depth)) and ancestors.size == depth
     invariant every level in 0..depth {

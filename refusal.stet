@@ -63,6 +63,7 @@ fn is_visible(end: Char?) -> Bool { end is some(char) and not "{char}".is_blank(
 // the bottom up, so the first impossible category that it meets is the deepest.
 pub fn check(root: Category, path: [Text], change: Change) fails Refusal {
   var ancestors = List<read Category>(), current: read Category = root
+  ancestors.reserve(path.size)
   for depth, name in path {
     ancestors.push(current)
     if current.children.get(name) is some(child) {

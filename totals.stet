@@ -181,7 +181,7 @@ fn Totals.change(edit self, path: [Text], change: Change) fails Refusal {
 pub fn Totals.figure(self, path: [Text]) -> Range? {
   claim result == @figure_at(path)
 
-  @root.locate(path).category.tally.figure
+  @root.find(path)?.tally.figure
 }
 
 // Returns the least and the greatest possible amount at any path, whether or not it's listed.
@@ -258,13 +258,13 @@ pub fn Totals.children(self, path: [Text]) -> List<Text> {
 pub fn Totals.is_listed(self, path: [Text]) -> Bool {
   claim result == @lists(path)
 
-  @root.locate(path).is_listed
+  @root.find(path) is not none
 }
 
 pub fn Totals.is_closed(self, path: [Text]) -> Bool {
   claim result == @is_marked(path)
 
-  @root.locate(path).category.tally.is_closed
+  @root.find(path)?.tally.is_closed else false
 }
 
 // The claims above are written in these terms.
