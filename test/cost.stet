@@ -2,14 +2,27 @@
 
 import totals { Range, Totals }
 
-type Calls = state | refuse | withdraw | list_and_remove | close_and_reopen | read
+type Calls =
+  | state
+  | refuse
+  | withdraw
+  | list_and_remove
+  | close_and_reopen
+  | read
+  | ranges
+  | closed_remainder
+
+type Figures = exact | ranged
 
 const region: List<Text> = ["region"]
 
-fn map_of(towns: Int) -> Totals {
+fn map_of(towns: Int, figures: Figures) -> Totals {
   var totals = Totals.new()
   totals.state([], 1_000_000)
-  for town in 0..towns { totals.state(["region", "town {town}"], 1) }
+  for town in 0..towns {
+    totals.state_range(["region", "town {town}"], 1, if figures is :exact { 1 } else { 4 })
+  }
+
   totals
 }
 
@@ -41,6 +54,35 @@ fn make(edit totals: Totals, calls: Calls) -> Bool {
       not totals.is_closed(region)
     }
     :read => totals.children([]) == region and totals.unexplained([]) is not none
+    :ranges => {
+      totals.close(region)
+      totals.state_range(region, 50)
+      totals.state_rounded(["region", "town 0"], 10, 10)
+      is_right = totals.amount(["region", "town 0"]) == :bounded(5, 14)
+        and totals.figure(region)?.least == 50
+      totals.state(["region", "town 0"], 1)
+      totals.withdraw(region)
+      totals.reopen(region)
+      is_right and totals.remainder(region).least == 0
+    }
+    :closed_remainder => {
+      totals.close(region)
+      var is_right = totals.unexplained(region) == 0
+
+      // With one town unknown and then two, under an exact figure and under a range.
+      for unknown, town in ["town 0", "town 1"] {
+        totals.withdraw(["region", town])
+        totals.state(region, 500_000)
+        is_right = is_right and (totals.unexplained(region) == 0) == (unknown == 0)
+        totals.state_rounded(region, 500_000, 1000)
+        is_right = is_right and (totals.remainder(region).least == 0) == (unknown == 0)
+      }
+
+      totals.withdraw(region)
+      for town in ["town 0", "town 1"] { totals.state(["region", town], 1) }
+      totals.reopen(region)
+      is_right
+    }
   }
 }
 
@@ -61,13 +103,18 @@ fn time_of(edit totals: Totals, calls: Calls) -> Duration {
 
 // The large map is a thousand times the size, so a cost that grew with it would be far over.
 fn main() -> u8 {
-  var small = map_of(towns: 100), large = map_of(towns: 100_000)
-  for calls in Calls.all {
-    limit = time_of(edit small, calls) * 10 + 200us
-    time = time_of(edit large, calls)
-    if time > limit {
-      Console.print("{calls} took {time} on the large map, and the limit is {limit}")
-      return 1
+  for figures in Figures.all {
+    var small = map_of(100, figures), large = map_of(100_000, figures)
+    for calls in Calls.all {
+      // This is the one cost that may grow.
+      if calls is :closed_remainder and figures is :ranged { continue }
+
+      limit = time_of(edit small, calls) * 10 + 200us
+      time = time_of(edit large, calls)
+      if time > limit {
+        Console.print("{calls} took {time} on the large {figures} map, and the limit is {limit}")
+        return 1
+      }
     }
   }
 

@@ -63,8 +63,44 @@ fn descend(depth: Int) {
   check(totals.unexplained([]) == 10 and earlier.unexplained([]) == 6, "a deep removal")
 }
 
+// The towns' greatest amounts add up to far more than an Int holds, and then to just over the
+// total.
+fn fill_with_ranges(towns: Int) {
+  var totals = Totals.new()
+  for town in 0..towns { totals.state_range(["town {town}"], 1, Int.max_value()) }
+  totals.close([])
+  check(totals.amount([]) == :bounded(towns, none), "a sum of the largest ranges")
+
+  totals.state([], 14 * towns - 2)
+  for town in 0..towns { totals.state_rounded(["town {town}"], 10, 10) }
+  for town in 0..towns {
+    check(totals.amount(["town {town}"]) == :bounded(12, 14), "a rounded town")
+  }
+
+  check(totals.remainder([]) == Range.exactly(2 * towns - 2), "a rounded table's remainder")
+}
+
+// Several levels have ranges, and the refusal comes from the farthest.
+fn descend_through_ranges(depth: Int) {
+  path = List.filled_by(depth, level => "level {level}")
+  var totals = Totals.new()
+  totals.state_range([], 0, 10)
+  totals.state_range(path, 1, 4)
+  for level in [1, depth / 2, depth - 1] {
+    totals.state_range(path[..level], 2, 20 + level)
+    totals.close(path[..level])
+  }
+
+  check(totals.amount(path) == :bounded(2, 4), "a deep range")
+  check(totals.remainder(path[..depth - 1]) == Range { least: 0, greatest: 2 }, "a deep remainder")
+  refusal = refusal_of(edit totals, path, 11) else panic("a deep excess was accepted")
+  check(refusal.category.is_empty() and refusal.reason == :exceeded(1), "a distant refusal")
+}
+
 fn main() {
   fill(regions: 1)
   fill(regions: 1000)
   descend(1_000_000)
+  fill_with_ranges(1_000_000)
+  descend_through_ranges(1_000_000)
 }
