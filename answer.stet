@@ -40,6 +40,8 @@ Answer is Shown {
 
 // Labels the bounds of a category.
 pub fn answer_for(place: Place) -> Answer {
+  proved require place.is_consistent()
+
   if place.category.tally.figure is some(figure) and figure.is_exact() {
     return :stated(figure.least)
   }
@@ -51,6 +53,8 @@ pub fn answer_for(place: Place) -> Answer {
 
 // Returns the bounds of a category, each less the least that its children can hold.
 pub fn remainder_for(place: Place) -> Range {
+  proved require place.is_consistent()
+
   least = Int(place.bounds.floor)
   explained = place.category.explained(least)
   greatest = Amount.of(place.bounds.ceiling)

@@ -3,9 +3,11 @@
 
 part proofs/category
 
-import ./proposal { Proposal }
+import ./proposal {
+  Proposal, beneath_is_bounded, children_but, level_fits, level_is_right, tally_after_is_right,
+}
 import ./range { Amount, Range }
-import ./tally { Span, Tally, no_limit }
+import ./tally { Span, Tally, ceiling_of, no_limit }
 
 pub type Category {
   pub readonly tally: Tally = Tally {},
@@ -36,6 +38,7 @@ pub fn Category.find(self, path: [Text]) -> read Category? {
   for depth, name in path {
     invariant identical(current, @at(path, depth)) and @lists(path, depth)
 
+    proof unlisted_from(self, path, depth + 1)
     current = try current.children.get(name)
   }
 
@@ -48,6 +51,7 @@ pub fn Category.locate(self, path: [Text]) -> Place {
   claim identical(result.category, @at(path, path.size))
   claim result.bounds.floor == @least_at(path, path.size)
   claim result.bounds.ceiling == @most_at(path, path.size)
+  claim result.is_consistent() by { every_category_fits(self, path, path.size) }
 
   whole = Span { floor: @tally.floor(), ceiling: @tally.ceiling() }
   var place = Place { category: self, bounds: whole }
@@ -56,6 +60,7 @@ pub fn Category.locate(self, path: [Text]) -> Place {
     invariant place.bounds.floor == @least_at(path, depth)
     invariant place.bounds.ceiling == @most_at(path, depth)
 
+    proof every_category_fits(self, path, depth)
     parent = place.category
     if parent.children.get(name) is some(child) {
       bounds = parent.tally.share(place.bounds, child.tally)
@@ -76,9 +81,17 @@ pub fn Category.locate(self, path: [Text]) -> Place {
 
 // Returns the sum of the children's least amounts, given the category's own least amount.
 pub fn Category.explained(self, least: Amount) -> Amount {
-  // Whichever child holds just its floor, the others can make up the rest. That's always so if two
-  // of them have no limit.
-  if not @tally.is_closed or @tally.capacity - least >= no_limit { return @tally.beneath }
+  proved require @tally.floor() <= least <= @tally.ceiling()
+  claim result == @children.values().sum(child => @least_of(child, least))
+  claim result <= least
+
+  proof sum_of_leasts(self, @children.values(), least)
+  if not @tally.is_closed { return @tally.beneath }
+
+  // No child can be further than this below its ceiling. That holds none of them above its floor
+  // if two have no limit.
+  slack = @tally.capacity - least
+  if slack >= no_limit { return @tally.beneath }
 
   // The one loose child has to hold all that its siblings leave.
   if @tally.loose_children <= 1 { return least }
@@ -86,7 +99,7 @@ pub fn Category.explained(self, least: Amount) -> Amount {
   // There are ranges beneath the category, or one of those would have applied.
   var sum: i128 = 0
   for _, child in @children {
-    sum += max(child.tally.floor(), least - @tally.beside(child.tally).ceiling)
+    sum += max(child.tally.floor(), child.tally.ceiling() - slack)
   }
 
   Int(sum)
@@ -119,6 +132,7 @@ pub fn Category.apply(edit self, path: [Text], change: Change) {
   }
 
   spec root = self
+  spec proposal = Proposal { root, path, change }
   var ancestors = List<Category>(), current = replace(edit self, Category {})
   ancestors.reserve(path.size)
   for depth, name in path {
@@ -131,6 +145,10 @@ pub fn Category.apply(edit self, path: [Text], change: Change) {
     ancestors.push(replace(edit current, child))
   }
 
+  proof tally_after_is_right(proposal)
+  proof level_fits(proposal, path.size)
+  proof beneath_is_bounded(proposal, path.size)
+  prove current.tally_after(change).is_consistent()
   current.tally = current.tally_after(change)
   if change is :remove_child(name) { current.children.swap_remove(name) }
 
@@ -141,8 +159,12 @@ pub fn Category.apply(edit self, path: [Text], change: Change) {
     }
 
     invariant root.can_list(path, depth)
+    invariant current.tally.floor() == proposal.floor(depth)
+    invariant current.tally.ceiling() == proposal.ceiling(depth)
     invariant is_edit(root.at(path, depth), current, path[depth..], change)
 
+    proof level_is_right(proposal, depth)
+    proof level_fits(proposal, depth)
     prove is_detached(root.at(path, depth), ancestors[depth], name)
     parent = ancestors.pop() else panic("each name on the path pushed an ancestor")
     child = replace(edit current, parent)
@@ -158,6 +180,8 @@ fn Category.detach(edit self, name: Str) -> Category {
   claim identical(result, (old self).child(name))
   claim is_detached(old self, self, name)
 
+  proof floors_are_within_ceilings(@children.values())
+  proof siblings_add_up(self, name)
   child = @children.put(name, Category {}) else {
     @tally.capacity += no_limit
     @tally.loose_children += 1
@@ -174,6 +198,11 @@ fn Category.detach(edit self, name: Str) -> Category {
 fn Category.attach(edit self, name: Str, take child: Category) {
   proved require identical(@children.get(name), some(blank))
   proved require @tally.beneath + child.tally.floor() <= Int.max_value()
+  proved require @tally.beneath + child.tally.floor() <= ceiling_of(@tally.figure)
+  proved require if @tally.is_closed {
+    @tally.capacity - no_limit + child.tally.ceiling()
+      >= max(@tally.figure?.least else 0, @tally.beneath + child.tally.floor())
+  }
 
   @tally.beneath += child.tally.floor()
   @tally.capacity -= no_limit - child.tally.ceiling()
@@ -182,6 +211,12 @@ fn Category.attach(edit self, name: Str, take child: Category) {
 }
 
 // The rest of this file is only for claims.
+
+// Whether the bounds are in order, and within what the category alone allows.
+pub spec fn Place.is_consistent(self) -> Bool {
+  tally = @category.tally
+  tally.floor() <= @bounds.floor <= @bounds.ceiling <= tally.ceiling() and @bounds.floor < no_limit
+}
 
 pub spec fn Category.child(self, name: Str) -> Category { @children.get(name) else blank }
 
@@ -198,10 +233,14 @@ pub spec fn Category.lists(self, path: [Text], depth: Int) -> Bool {
 // The least that the category at this depth can hold.
 pub spec fn Category.least_at(self, path: [Text], depth: Int) -> Int {
   if not 0 < depth <= path.size { return @tally.floor() }
-  parent = @at(path, depth - 1).tally
-  child = @at(path, depth).tally
-  if not parent.is_closed or not @lists(path, depth) { return child.floor() }
-  max(child.floor(), @least_at(path, depth - 1) - (parent.capacity - child.ceiling()))
+  if not @lists(path, depth) { return 0 }
+  @at(path, depth - 1).least_of(@at(path, depth), @least_at(path, depth - 1))
+}
+
+// The least that a listed child can hold, given the least that this category can.
+pub spec fn Category.least_of(self, child: Category, least: Int) -> Int {
+  if not @tally.is_closed { return child.tally.floor() }
+  max(child.tally.floor(), least - (@tally.capacity - child.tally.ceiling()))
 }
 
 // The most that it can hold, or `no_limit`.
@@ -228,6 +267,10 @@ spec fn is_detached(before: Category, after: Category, name: Str) -> Bool {
   after.tally.figure == before.tally.figure
     and after.tally.is_closed == before.tally.is_closed
     and after.tally.beneath == before.tally.beneath - child.floor()
+    and after.tally.capacity
+      == before.tally.capacity
+        + no_limit
+        - (if before.children.has(name) { child.ceiling() } else { 0 })
     and after.tally.loose_children
       == before.tally.loose_children
         + 1

@@ -7,11 +7,13 @@
 
 part proofs/proposal
 
-import ./category { Category, Change, blank, every_category_fits }
+import ./category {
+  Category, Change, every_category_fits, floors_are_within_ceilings, siblings_add_up,
+}
 import ./refusal { Refusal }
 import ./range { Range }
 import ./tally { ceiling_of, is_between, no_limit }
-import ./world { World, agrees, example, tally_is_sound, sum_is_allowed }
+import ./world { World, agrees, example_parts, is_allowed, tally_is_sound, sum_is_allowed }
 
 // An edit that hasn't been made. A depth picks a category on its path, from 0 for the root.
 pub spec data Proposal { root: Category, path: List<Text>, change: Change }
@@ -107,7 +109,7 @@ spec fn Proposal.untouched(self, depth: Int) -> List<Category> {
   category.children.values()
 }
 
-spec fn children_but(category: Category, name: Str) -> List<Category> {
+pub spec fn children_but(category: Category, name: Str) -> List<Category> {
   i = category.children.position(name) else return category.children.values()
   category.children.values().without(i)
 }

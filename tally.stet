@@ -58,6 +58,8 @@ pub fn Tally.loose_count(self) -> Size {
 
 // Returns the bounds of a listed child, given those of the category itself.
 pub fn Tally.share(self, bounds: Span, child: Tally) -> Span {
+  proved require 0 <= bounds.floor <= bounds.ceiling <= no_limit
+
   others = @beside(child)
   most = if bounds.ceiling == no_limit { no_limit } else { bounds.ceiling - others.floor }
   Span {
@@ -69,9 +71,7 @@ pub fn Tally.share(self, bounds: Span, child: Tally) -> Span {
 // The rest of this file is only for claims.
 
 // The amounts beneath the category can add up to something that its figure allows.
-pub spec fn Tally.is_consistent(self) -> Bool {
-  @beneath <= @floor() <= @ceiling() <= @inside().ceiling
-}
+pub spec fn Tally.is_consistent(self) -> Bool { @floor() <= @ceiling() }
 
 // Whether an amount is between a floor and a ceiling.
 pub spec fn is_between(amount: Int, floor: Int, ceiling: Int) -> Bool {

@@ -55,11 +55,12 @@ pub fn Totals.state(edit self, path: [Text], amount: Int) fails Refusal {
   // A report that arrives twice is never turned away.
   claim if amount >= 0 and (old self).figure_at(path) == Range.exactly(amount) { succeeds }
 
-  // A first figure is never turned away as impossible if it could be the true amount.
-  claim if (old self).figure_at(path) is none and (old self).could_be(path, amount) {
+  // A figure is never turned away as impossible if it could be the true amount.
+  claim if (old self).could_be(path, amount) {
     succeeds or fails Refusal { reason: :closed_to(_) | :too_large, .. }
   } by {
     world.could_be_is_allowed(old @root, path, amount)
+    category.every_category_fits(old @root, path, path.size)
   }
 
   @state_range(path, amount, amount)
@@ -69,6 +70,43 @@ pub fn Totals.state(edit self, path: [Text], amount: Int) fails Refusal {
 // out for "at least 500". It replaces any figure that the category had.
 pub fn Totals.state_range(edit self, path: [Text], least: Int, greatest: Int? = none)
     fails Refusal {
+  claim succeeds or identical(self, old self)
+  claim if range.between(least, greatest) fails reason {
+    fails refusal and refusal.category == path and refusal.reason == reason
+  }
+
+  claim if range.between(least, greatest) returns figure {
+    if fails refusal {
+      (old self).has_to_refuse(path, figure, refusal)
+    } else {
+      @has_taken(old self, path, figure)
+    }
+  }
+
+  // A range is never turned away as impossible if it has an amount that could be the true one.
+  claim every amount: Int {
+    if range.between(least, greatest) returns figure
+        and figure.has(amount)
+        and (old self).could_be(path, amount) {
+      succeeds or fails Refusal { reason: :closed_to(_) | :too_large, .. }
+    }
+  } by {
+    world.could_be_is_allowed(old @root, path, amount)
+    if range.between(least, greatest) returns figure {
+      proposal.overlap_fits(old @root, path, figure, amount)
+    }
+  }
+
+  // A figure can always be widened.
+  claim if (old self).figure_at(path) is some(narrower) and 0 <= least <= narrower.least {
+    if greatest is none
+        or (greatest is some(end) and narrower.greatest is some(was) and was <= end) {
+      succeeds
+    }
+  } by {
+    category.listed_can_list(old @root, path, path.size)
+  }
+
   figure = range.between(least, greatest) catch reason { fail Refusal { category: path, reason } }
   @change(path, :set_figure(figure))
 }
@@ -76,6 +114,19 @@ pub fn Totals.state_range(edit self, path: [Text], least: Int, greatest: Int? = 
 // States that a category's total rounds to a value, to the nearest unit, with halves going up. It's
 // kept as a range, and replaces any figure that the category had.
 pub fn Totals.state_rounded(edit self, path: [Text], value: Int, unit: Int) fails Refusal {
+  claim succeeds or identical(self, old self)
+  claim if range.rounded(value, unit) fails reason {
+    fails refusal and refusal.category == path and refusal.reason == reason
+  }
+
+  claim if range.rounded(value, unit) returns figure {
+    if fails refusal {
+      (old self).has_to_refuse(path, figure, refusal)
+    } else {
+      @has_taken(old self, path, figure)
+    }
+  }
+
   figure = range.rounded(value, unit) catch reason { fail Refusal { category: path, reason } }
   @change(path, :set_figure(figure))
 }
@@ -90,6 +141,8 @@ pub fn Totals.withdraw(edit self, path: [Text]) -> ignorable Range? {
   }
 
   figure = try @figure(path)
+  proof category.listed_can_list(@root, path, path.size)
+  proof proposal.widening_fits(@root, path, :set_figure(none))
   @root.apply(path, :set_figure(none))
   figure
 }
@@ -130,6 +183,8 @@ pub fn Totals.reopen(edit self, path: [Text]) {
     category.unlisted_is_blank(old @root, other, path)
   }
 
+  proof category.listed_can_list(@root, path, path.size)
+  proof proposal.widening_fits(@root, path, :set_closed(false))
   if @is_closed(path) { @root.apply(path, :set_closed(false)) }
 }
 
@@ -168,11 +223,22 @@ pub fn Totals.remove(edit self, path: [Text]) fails Refusal {
     return
   }
 
+  proof category.unlisted_is_blank(@root, path[..path.size - 1], path)
+  proof category.listed_can_list(@root, path[..path.size - 1], path.size - 1)
   if @is_listed(path) { @change(path[..path.size - 1], :remove_child(name)) }
 }
 
 fn Totals.change(edit self, path: [Text], change: Change) fails Refusal {
-  proof proposal.check_is_right(@root, path, change)
+  spec before = (old @root).at(path, path.size).tally
+  spec after = (old @root).at(path, path.size).tally_after(change)
+  claim if (old @root).can_list(path, path.size)
+      and after.floor() <= before.floor()
+      and before.ceiling() <= after.ceiling() {
+    succeeds
+  } by {
+    proposal.widening_fits(old @root, path, change)
+  }
+
   refusal.check(@root, path, change)
   @root.apply(path, change)
 }
@@ -204,6 +270,11 @@ pub fn Totals.amount(self, path: [Text]) -> Answer {
     }
   }
 
+  // There's no greatest just when the amount could be more than an Int holds.
+  claim (result.greatest() is none) == @could_be(path, Int.max_value() + 1) by {
+    world.could_be_is_allowed(@root, path, Int.max_value() + 1)
+  }
+
   // The figures are never impossible, so there's always something within the bounds.
   claim @could_be(path, result.least())
 
@@ -230,6 +301,7 @@ pub fn Totals.remainder(self, path: [Text]) -> Range {
     result.greatest is none
   }
 
+  proof category.children_hold_at_least(@root, path)
   answer.remainder_for(@root.locate(path))
 }
 
@@ -239,6 +311,7 @@ pub fn Totals.unexplained(self, path: [Text]) -> Amount? {
   claim (result is none) == (@amount(path) is :bounded(_, _))
   claim if result is some(remainder) { remainder == @least(path) - @explained(path) }
 
+  proof category.children_hold_at_least(@root, path)
   place = @root.locate(path)
   if place.bounds.floor < place.bounds.ceiling { none } else { answer.remainder_for(place).least }
 }
@@ -283,6 +356,21 @@ pub spec fn Totals.could_be(self, path: [Text], amount: Int) -> Bool {
 // An edit that's yet to be made. proposal.stet says when one is acceptable.
 spec fn Totals.propose(self, path: [Text], change: Change) -> Proposal {
   Proposal { root: @root, path, change }
+}
+
+// Whether a figure was possible, and is all that has changed apart from the listing of its path.
+spec fn Totals.has_taken(self, before: Totals, path: [Text], figure: Range) -> Bool {
+  before.propose(path, :set_figure(figure)).is_acceptable()
+    and @figure_at(path) == figure
+    and @keeps_figures(before, except: path)
+    and @keeps_marks(before, except: none)
+    and @also_lists(before, path)
+}
+
+// Whether a figure isn't possible, for just the reason that a refusal gives.
+spec fn Totals.has_to_refuse(self, path: [Text], figure: Range, given: Refusal) -> Bool {
+  proposed = @propose(path, :set_figure(figure))
+  not proposed.is_acceptable() and proposed.is_explained_by(given)
 }
 
 // The least amount that `amount` gives for a path.

@@ -5,8 +5,10 @@
 
 part proofs/world
 
-import ./category { Category, blank, every_category_fits }
-import ./tally { is_between }
+import ./category {
+  Category, blank, every_category_fits, floors_are_within_ceilings, siblings_add_up,
+}
+import ./tally { is_between, no_limit }
 
 // A category's true amount, and a part for each listed child, in the order of the children.
 pub spec data World { amount: Int, parts: List<World> }

@@ -9,7 +9,29 @@ pub proof fn every_category_fits(root: Category, path: [Text], depth: Int) {
   claim tally.floor() <= root.least_at(path, depth) <= root.most_at(path, depth) <= tally.ceiling()
   claim root.least_at(path, depth) <= Int.max_value()
 
-  if depth > 0 { every_category_fits(root, path, depth - 1) }
+  if depth > 0 {
+    every_category_fits(root, path, depth - 1)
+    siblings_add_up(root.at(path, depth - 1), path[depth - 1])
+  }
+}
+
+// What the other children add up to, whether or not the name is listed.
+pub proof fn siblings_add_up(category: Category, name: Str) {
+  spec others = children_but(category, name)
+  spec named = category.child(name).tally
+  claim others.sum(child => child.tally.floor()) == category.tally.beneath - named.floor()
+  claim others.sum(child => child.tally.ceiling())
+    == category.tally.capacity - if category.children.has(name) { named.ceiling() } else { 0 }
+  claim 0 <= others.sum(child => child.tally.floor()) <= others.sum(child => child.tally.ceiling())
+
+  floors_are_within_ceilings(children_but(category, name))
+}
+
+pub proof fn floors_are_within_ceilings(children: [Category]) {
+  claim 0
+    <= children.sum(child => child.tally.floor())
+    <= children.sum(child => child.tally.ceiling())
+    <= children.size * no_limit
 }
 
 // Says what an edit does at any path.
@@ -60,6 +82,14 @@ pub proof fn unlisted_is_blank(root: Category, prefix: [Text], path: [Text]) {
   }
 }
 
+proof fn unlisted_from(root: Category, path: [Text], depth: Int) {
+  require 0 <= depth <= path.size
+  claim root.lists(path, depth)
+    or (identical(root.at(path, path.size), blank) and not root.lists(path, path.size))
+
+  if not root.lists(path, depth) { stays_unlisted(root, path, depth) }
+}
+
 proof fn stays_unlisted(root: Category, path: [Text], depth: Int) {
   require 0 <= depth <= path.size and not root.lists(path, depth)
   claim identical(root.at(path, path.size), blank) and not root.lists(path, path.size)
@@ -68,10 +98,70 @@ proof fn stays_unlisted(root: Category, path: [Text], depth: Int) {
   if depth < path.size { stays_unlisted(root, path, depth + 1) }
 }
 
+pub proof fn listed_can_list(root: Category, path: [Text], depth: Int) {
+  require 0 <= depth <= path.size
+  claim if root.lists(path, depth) { root.can_list(path, depth) }
+
+  if depth > 0 { listed_can_list(root, path, depth - 1) }
+}
+
 pub proof fn blank_is_blank_throughout(path: [Text], depth: Int) {
   claim identical(blank.at(path, depth), blank)
 
   if 0 < depth <= path.size { blank_is_blank_throughout(path, depth - 1) }
+}
+
+// Says what some of a category's children hold at least, between them.
+proof fn sum_of_leasts(parent: Category, children: [Category], least: Int) {
+  require not parent.tally.is_closed or least <= parent.tally.capacity
+
+  spec sum = children.sum(child => parent.least_of(child, least))
+  spec floors = children.sum(child => child.tally.floor())
+  spec ceilings = children.sum(child => child.tally.ceiling())
+  spec loose = children.count(child => child.tally.is_loose())
+  spec slack = if parent.tally.is_closed { parent.tally.capacity - least } else { no_limit }
+  claim 0 <= floors <= ceilings and floors <= sum <= max(floors, ceilings - slack)
+  claim if slack >= no_limit { sum == floors }
+  claim if loose == 0 { floors == ceilings }
+  claim if parent.tally.is_closed and loose <= 1 { sum == max(floors, ceilings - slack) }
+
+  if children.size > 0 { sum_of_leasts(parent, children[..children.size - 1], least) }
+}
+
+// The least amounts that the children's own paths lead to are the ones that their parent adds up.
+pub proof fn children_hold_at_least(root: Category, path: [Text]) {
+  spec parent = root.at(path, path.size)
+  claim parent.children.keys().sum(name => root.least_at(path + [name], path.size + 1))
+    == parent.children.values().sum(child => parent.least_of(child, root.least_at(path, path.size)))
+
+  category = root.at(path, path.size)
+  names = category.children.keys()
+  children = category.children.values()
+  prove every i, name in names {
+    root.least_at(path + [name], path.size + 1)
+      == category.least_of(children[i], root.least_at(path, path.size))
+  } by {
+    ignores_rest(root, path, name, path.size)
+  }
+
+  sum_by_name(root, path, names, children)
+}
+
+proof fn sum_by_name(root: Category, path: [Text], names: [Text], children: [Category]) {
+  spec parent = root.at(path, path.size)
+  spec least = root.least_at(path, path.size)
+
+  require names.size == children.size
+  require every i, name in names {
+    root.least_at(path + [name], path.size + 1) == parent.least_of(children[i], least)
+  }
+
+  claim names.sum(name => root.least_at(path + [name], path.size + 1))
+    == children.sum(child => parent.least_of(child, least))
+
+  if names.size > 0 {
+    sum_by_name(root, path, names[..names.size - 1], children[..names.size - 1])
+  }
 }
 
 proof fn ignores_rest(root: Category, path: [Text], name: Text, depth: Int) {

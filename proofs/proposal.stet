@@ -1,25 +1,11 @@
-// Proves that `refusal.check`, which sees only the tallies on a path, judges an edit as worlds do.
+// The lemmas by which `refusal.check`, which sees only the tallies on a path, judges an edit as
+// worlds do.
 
 part of proposal
 
-pub proof fn check_is_right(root: Category, path: [Text], change: Change) {
-  spec proposal = Proposal { root, path, change }
-  claim (refusal.check(root, path, change) succeeds) == proposal.is_acceptable()
-  claim if refusal.check(root, path, change) fails given { proposal.is_explained_by(given) }
-
-  edited = Proposal { root, path, change }
-  tally_after_is_right(root, path, change)
-  acceptable_fits(edited)
-  prove every depth in 0..=path.size {
-    if edited.fits_from(depth + 1) { edited.is_least_beneath(depth, edited.beneath(depth)) }
-  } by {
-    beneath_is_bounded(edited, depth)
-  }
-}
-
 // These say what each tally on the path would be, in arithmetic that can't overflow.
 
-spec fn Proposal.beneath(self, depth: Int) -> Int {
+pub spec fn Proposal.beneath(self, depth: Int) -> Int {
   claim result >= 0
   decreases @path.size - depth
 
@@ -29,7 +15,7 @@ spec fn Proposal.beneath(self, depth: Int) -> Int {
 }
 
 // The most that could lie beneath a category.
-spec fn Proposal.reach(self, depth: Int) -> Int {
+pub spec fn Proposal.reach(self, depth: Int) -> Int {
   claim result >= 0
   decreases @path.size - depth
 
@@ -39,11 +25,13 @@ spec fn Proposal.reach(self, depth: Int) -> Int {
   others + min(ceiling_of(@figure(depth + 1)), @reach(depth + 1))
 }
 
-spec fn Proposal.floor(self, depth: Int) -> Int {
+pub spec fn Proposal.floor(self, depth: Int) -> Int {
   max(@figure(depth)?.least else 0, @beneath(depth))
 }
 
-spec fn Proposal.ceiling(self, depth: Int) -> Int { min(ceiling_of(@figure(depth)), @reach(depth)) }
+pub spec fn Proposal.ceiling(self, depth: Int) -> Int {
+  min(ceiling_of(@figure(depth)), @reach(depth))
+}
 
 // Whether what's beneath a category could add up to this amount.
 spec fn Proposal.reaches(self, depth: Int, amount: Int) -> Bool {
@@ -51,7 +39,7 @@ spec fn Proposal.reaches(self, depth: Int, amount: Int) -> Bool {
 }
 
 // Whether each figure on the path, from this depth down, could be reached.
-spec fn Proposal.fits_from(self, top: Int) -> Bool {
+pub spec fn Proposal.fits_from(self, top: Int) -> Bool {
   every depth in top..=@path.size { @fits_at(depth) }
 }
 
@@ -64,26 +52,141 @@ pub spec fn Proposal.fits(self) -> Bool {
   @root.can_list(@path, @path.size) and @fits_from(0) and @floor(0) <= Int.max_value()
 }
 
-proof fn tally_after_is_right(root: Category, path: [Text], change: Change) {
-  spec proposal = Proposal { root, path, change }
-  spec tally = root.at(path, path.size).tally_after(change)
-  claim tally.figure == proposal.figure(path.size)
-  claim tally.beneath == proposal.beneath(path.size)
-  claim tally.inside().ceiling == proposal.reach(path.size)
+pub proof fn tally_after_is_right(proposal: Proposal) {
+  spec end = proposal.path.size
+  spec tally = proposal.root.at(proposal.path, end).tally_after(proposal.change)
+  claim tally.figure == proposal.figure(end)
+  claim tally.beneath == proposal.beneath(end)
+  claim tally.inside().ceiling == proposal.reach(end)
 
-  if change is :remove_child(name) { siblings_add_up(root.at(path, path.size), name) }
+  if proposal.change is :remove_child(name) {
+    siblings_add_up(proposal.root.at(proposal.path, proposal.path.size), name)
+  }
 }
 
-proof fn siblings_add_up(category: Category, name: Str) {
-  spec named = category.child(name).tally
-  claim children_but(category, name).sum(child => child.tally.floor())
-    == category.tally.beneath - named.floor()
-  claim children_but(category, name).count(child => child.tally.is_loose())
-    == category.tally.loose_children
-      - if category.children.has(name) { named.loose_count() } else { 0 }
+// A category above the edit would hold what its other children do, and the next one on the path.
+pub proof fn level_is_right(proposal: Proposal, depth: Int) {
+  require 0 <= depth < proposal.path.size
+    and proposal.root.can_list(proposal.path, proposal.path.size)
+
+  spec parent = proposal.root.at(proposal.path, depth).tally
+  spec child = proposal.root.at(proposal.path, depth + 1).tally
+  claim proposal.beneath(depth) == parent.beneath - child.floor() + proposal.floor(depth + 1)
+  claim proposal.reach(depth)
+    == if parent.is_closed {
+      parent.capacity - child.ceiling() + proposal.ceiling(depth + 1)
+    } else {
+      no_limit
+    }
+
+  claim child.floor() <= parent.beneath
+  claim if parent.is_closed {
+    parent.beneath - child.floor() <= parent.capacity - child.ceiling()
+  }
+
+  claim if parent.is_closed { proposal.root.lists(proposal.path, depth + 1) }
+
+  can_list_above(proposal.root, proposal.path, depth + 1)
+  siblings_add_up(proposal.root.at(proposal.path, depth), proposal.path[depth])
 }
 
-proof fn acceptable_fits(proposal: Proposal) {
+proof fn can_list_above(root: Category, path: [Text], depth: Int) {
+  require 0 <= depth <= path.size and root.can_list(path, path.size)
+  claim root.can_list(path, depth)
+  decreases path.size - depth
+
+  if depth < path.size { can_list_above(root, path, depth + 1) }
+}
+
+pub proof fn unlistable_below(root: Category, path: [Text], depth: Int) {
+  require 0 <= depth <= path.size
+  claim root.can_list(path, depth) or not root.can_list(path, path.size)
+
+  if root.can_list(path, path.size) { can_list_above(root, path, depth) }
+}
+
+// If the whole map's floor would fit in an Int, so would each one on the path.
+pub proof fn level_fits(proposal: Proposal, depth: Int) {
+  require 0 <= depth <= proposal.path.size and proposal.fits()
+  claim proposal.floor(depth) <= Int.max_value()
+
+  if depth > 0 {
+    level_fits(proposal, depth - 1)
+    level_is_right(proposal, depth - 1)
+  }
+}
+
+// An edit fits if it lets its category hold all that it could before.
+pub proof fn widening_fits(root: Category, path: [Text], change: Change) {
+  spec before = root.at(path, path.size).tally
+  spec after = root.at(path, path.size).tally_after(change)
+  claim if root.can_list(path, path.size)
+      and after.floor() <= before.floor()
+      and before.ceiling() <= after.ceiling() {
+    Proposal { root, path, change }.fits()
+  }
+
+  proposal = Proposal { root, path, change }
+  tally_after_is_right(proposal)
+  if root.can_list(path, path.size) and proposal.is_wider_from(path.size) {
+    wider_above(proposal, path.size)
+  }
+}
+
+spec fn Proposal.is_wider_from(self, depth: Int) -> Bool {
+  tally = @root.at(@path, depth).tally
+  @fits_from(depth) and @floor(depth) <= tally.floor() and tally.ceiling() <= @ceiling(depth)
+}
+
+proof fn wider_above(proposal: Proposal, depth: Int) {
+  require 0 <= depth <= proposal.path.size
+    and proposal.root.can_list(proposal.path, proposal.path.size)
+  require proposal.is_wider_from(depth)
+  claim proposal.is_wider_from(0)
+
+  if depth > 0 {
+    level_is_right(proposal, depth - 1)
+    wider_above(proposal, depth - 1)
+  }
+}
+
+// A figure breaks no other if it has an amount that's within its category's bounds.
+pub proof fn overlap_fits(root: Category, path: [Text], figure: Range, amount: Int) {
+  require amount <= Int.max_value()
+  claim if root.can_list(path, path.size)
+      and figure.has(amount)
+      and is_allowed(root, path, amount) {
+    Proposal { root, path, change: :set_figure(figure) }.fits_from(0)
+  }
+
+  proposal = Proposal { root, path, change: :set_figure(figure) }
+  tally_after_is_right(proposal)
+  every_category_fits(root, path, path.size)
+  if root.can_list(path, path.size) and figure.has(amount) and is_allowed(root, path, amount) {
+    overlaps_above(proposal, path.size)
+  }
+}
+
+spec fn Proposal.overlaps_from(self, depth: Int) -> Bool {
+  @fits_from(depth)
+    and is_between(@floor(depth), 0, @root.most_at(@path, depth))
+    and @root.least_at(@path, depth) <= @ceiling(depth)
+}
+
+proof fn overlaps_above(proposal: Proposal, depth: Int) {
+  require 0 <= depth <= proposal.path.size
+    and proposal.root.can_list(proposal.path, proposal.path.size)
+  require proposal.overlaps_from(depth)
+  claim proposal.fits_from(0)
+
+  if depth > 0 {
+    level_is_right(proposal, depth - 1)
+    every_category_fits(proposal.root, proposal.path, depth - 1)
+    overlaps_above(proposal, depth - 1)
+  }
+}
+
+pub proof fn acceptable_fits(proposal: Proposal) {
   claim (any world: World { proposal.agrees(world) }) == proposal.fits_from(0)
   claim every world: World {
     if proposal.agrees(world) { proposal.floor(0) <= world.amount }
@@ -104,7 +207,7 @@ proof fn acceptable_fits(proposal: Proposal) {
   }
 }
 
-proof fn beneath_is_bounded(proposal: Proposal, depth: Int) {
+pub proof fn beneath_is_bounded(proposal: Proposal, depth: Int) {
   require 0 <= depth <= proposal.path.size and proposal.fits_from(depth + 1)
   claim proposal.is_least_beneath(depth, proposal.beneath(depth))
   claim proposal.reach(depth) >= no_limit
@@ -112,6 +215,12 @@ proof fn beneath_is_bounded(proposal: Proposal, depth: Int) {
 
   least = example_beneath(proposal, depth, proposal.beneath(depth))
   prove proposal.agrees_beneath(least, depth)
+  is_reached(proposal, least, depth)
+  if proposal.reach(depth) < no_limit {
+    greatest = example_beneath(proposal, depth, proposal.reach(depth))
+    prove proposal.agrees_beneath(greatest, depth)
+  }
+
   prove every world: World {
     if proposal.agrees_beneath(world, depth) { proposal.reaches(depth, world.amount) }
   } by {
@@ -136,10 +245,12 @@ proof fn is_reached(proposal: Proposal, world: World, depth: Int) {
 }
 
 // Builds a world with any amount that the tallies would reach. What's spare is unlisted, or if the
-// category is closed, goes to a loose child.
+// category is closed, is spread over its children.
 spec fn example_beneath(proposal: Proposal, depth: Int, amount: Int) -> World {
   require 0 <= depth <= proposal.path.size
-  require proposal.reaches(depth, amount) and proposal.fits_from(depth + 1)
+  require proposal.fits_from(depth + 1)
+  require amount == proposal.beneath(depth)
+    or proposal.beneath(depth) < amount <= min(proposal.reach(depth), no_limit)
   claim proposal.agrees_beneath(result, depth) and result.amount == amount
   decreases proposal.path.size - depth
 
@@ -147,20 +258,7 @@ spec fn example_beneath(proposal: Proposal, depth: Int, amount: Int) -> World {
   spare = if proposal.is_closed(depth) { amount - proposal.beneath(depth) } else { 0 }
   if depth == proposal.path.size { return World { amount, parts: example_parts(others, spare) } }
 
-  extra = min(spare, proposal.ceiling(depth + 1) - proposal.floor(depth + 1))
+  extra = min(spare, max(proposal.ceiling(depth + 1) - proposal.floor(depth + 1), 0))
   part = example_beneath(proposal, depth + 1, proposal.floor(depth + 1) + extra)
   World { amount, parts: example_parts(others, spare - extra) + [part] }
-}
-
-// Builds a part for each child, which together hold this much more than their floors.
-spec fn example_parts(children: [Category], spare: Int) -> List<World> {
-  require spare == 0 or (spare > 0 and children.count(child => child.tally.is_loose()) > 0)
-  claim result.size == children.size
-  claim every i, child in children { agrees(result[i], child) }
-  claim result.sum(part => part.amount) == children.sum(child => child.tally.floor()) + spare
-
-  last = children.last() else return []
-  extra = if last.tally.is_loose() { spare } else { 0 }
-  example_parts(children[..children.size - 1], spare - extra)
-    + [example(last, last.tally.floor() + extra)]
 }

@@ -3,6 +3,7 @@
 part of world
 
 pub proof fn could_be_is_allowed(root: Category, path: [Text], amount: Int) {
+  require amount <= no_limit
   claim could_be(root, path, amount) == is_allowed(root, path, amount)
 
   if is_allowed(root, path, amount) { is_tight(root, path, amount) }
@@ -42,6 +43,7 @@ proof fn is_sound_from(root: Category, world: World, path: [Text], depth: Int, a
 
   category = root.at(path, depth)
   tally_is_sound(world, category)
+  every_category_fits(root, path, depth)
   if depth < path.size {
     if category.children.position(path[depth]) is some(i) {
       siblings_are_sound(world, category, i)
@@ -67,7 +69,11 @@ proof fn below_unlisted(root: Category, path: [Text], depth: Int) {
 pub proof fn tally_is_sound(world: World, category: Category) {
   require agrees(world, category)
   claim category.tally.allows(world.amount)
-  claim world.parts.sum(part => part.amount) >= category.tally.beneath
+  claim is_between(
+    world.parts.sum(part => part.amount),
+    category.tally.beneath,
+    category.tally.capacity,
+  )
 
   children = category.children.values()
   prove every i, part in world.parts { children[i].tally.allows(part.amount) } by {
@@ -82,11 +88,12 @@ proof fn siblings_are_sound(world: World, category: Category, i: Int) {
 
   spec child = category.children.values()[i].tally
   spec others = world.parts.sum(part => part.amount) - world.parts[i].amount
-  claim world.parts[i].amount >= 0
-  claim others >= category.tally.beneath - child.floor()
-  claim if category.tally.loose_children == child.loose_count() {
-    others == category.tally.beneath - child.floor()
-  }
+  claim child.allows(world.parts[i].amount)
+  claim is_between(
+    others,
+    category.tally.beneath - child.floor(),
+    category.tally.capacity - child.ceiling(),
+  )
 
   children = category.children.values()
   prove every j, part in world.parts { children[j].tally.allows(part.amount) } by {
@@ -102,15 +109,17 @@ pub proof fn sum_is_allowed(parts: [World], children: [Category]) {
   require every i, part in parts { children[i].tally.allows(part.amount) }
 
   spec floors = children.sum(child => child.tally.floor())
-  claim parts.sum(part => part.amount) >= floors
-  claim if children.count(child => child.tally.is_loose()) == 0 {
-    parts.sum(part => part.amount) == floors
+  spec ceilings = children.sum(child => child.tally.ceiling())
+  claim ceilings >= 0 and is_between(parts.sum(part => part.amount), floors, ceilings)
+
+  if parts.size > 0 {
+    sum_is_allowed(parts[..parts.size - 1], children[..parts.size - 1])
   }
 }
 
 // Some world has each amount that's allowed.
 proof fn is_tight(root: Category, path: [Text], amount: Int) {
-  require is_allowed(root, path, amount)
+  require is_allowed(root, path, amount) and amount <= no_limit
   claim could_be(root, path, amount)
 
   world = example_from(root, path, 0, amount)
@@ -119,16 +128,18 @@ proof fn is_tight(root: Category, path: [Text], amount: Int) {
 
 // Builds a world for the category at this depth, which has the amount at the end of the path.
 spec fn example_from(root: Category, path: [Text], depth: Int, amount: Int) -> World {
-  require 0 <= depth <= path.size and is_allowed(root, path, amount)
+  require 0 <= depth <= path.size and is_allowed(root, path, amount) and amount <= no_limit
   claim agrees(result, root.at(path, depth)) and is_allowed_at(root, path, depth, result.amount)
   claim has_amount(result, root.at(path, depth), path[depth..], amount)
   decreases path.size - depth
 
   category = root.at(path, depth)
+  proof every_category_fits(root, path, depth)
   if depth == path.size { return example(category, amount) }
 
   least = root.least_at(path, depth)
-  proof every_category_fits(root, path, depth)
+  proof every_category_fits(root, path, depth + 1)
+  proof siblings_add_up(category, path[depth])
   prove path[depth..][1..] == path[depth + 1..]
   i = category.children.position(path[depth]) else {
     proof below_unlisted(root, path, depth + 1)
@@ -144,26 +155,15 @@ spec fn example_from(root: Category, path: [Text], depth: Int, amount: Int) -> W
 }
 
 // Builds a world in which the category holds this amount. What the children's floors leave is
-// unlisted, or if the category is closed, goes to a loose child.
-pub spec fn example(category: Category, amount: Int) -> World {
+// unlisted, or if the category is closed, is spread over them.
+spec fn example(category: Category, amount: Int) -> World {
   require category.tally.allows(amount)
+  require not category.tally.is_closed or amount <= category.tally.capacity
   claim agrees(result, category) and result.amount == amount
   claim category.tally.is_closed or result.unlisted() == amount - category.tally.beneath
 
-  children = category.children.values()
-  parts = least_parts(category, children.size)
-  spare = amount - category.tally.beneath
-  if category.tally.is_closed and children.find_where(child => child.tally.is_loose()) is some(i) {
-    return World {
-      amount,
-      parts: parts.with_item_at(
-        i,
-        example(category.children.value_at(i), children[i].tally.floor() + spare),
-      ),
-    }
-  }
-
-  World { amount, parts }
+  spare = if category.tally.is_closed { amount - category.tally.beneath } else { 0 }
+  World { amount, parts: first_parts(category, category.children.size, spare) }
 }
 
 // The same, with one child's part given.
@@ -171,43 +171,53 @@ spec fn example_with(category: Category, amount: Int, i: Int, part: World) -> Wo
   require 0 <= i < category.children.size and agrees(part, category.children.values()[i])
 
   spec given = category.children.values()[i].tally
-  spec spare = amount - (category.tally.beneath - given.floor() + part.amount)
 
-  require category.tally.allows(amount) and spare >= 0
-  require spare == 0
-    or not category.tally.is_closed
-    or category.tally.loose_children != given.loose_count()
+  require category.tally.allows(amount)
+  require amount - part.amount >= category.tally.beneath - given.floor()
+  require not category.tally.is_closed
+    or amount - part.amount <= category.tally.capacity - given.ceiling()
 
   claim agrees(result, category) and result.amount == amount and result.parts[i] == part
 
   children = category.children.values()
-  parts = least_parts(category, children.size).with_item_at(i, part)
-  if category.tally.is_closed
-      and children.without(i).find_where(child => child.tally.is_loose()) is some(k) {
-    j = if k < i { k } else { k + 1 }
-    left = amount - parts.sum(each => each.amount)
-    return World {
-      amount,
-      parts: parts.with_item_at(j, example(children[j], children[j].tally.floor() + left)),
-    }
-  }
-
+  floors = category.tally.beneath - children[i].tally.floor()
+  spare = if category.tally.is_closed { amount - part.amount - floors } else { 0 }
+  others = example_parts(children.without(i), spare)
+  parts = others[..i] + [part] + others[i..]
+  prove every j, each in parts { agrees(each, children[j]) }
+  prove parts.sum(each => each.amount) == others.sum(each => each.amount) + part.amount
   World { amount, parts }
 }
 
-// Builds a part for each of the first few children, in which it holds its floor.
-spec fn least_parts(category: Category, count: Int) -> List<World> {
-  require 0 <= count <= category.children.size
-  claim result.size == count
-  claim every i, part in result {
-    agrees(part, category.children.value_at(i))
-      and part.amount == category.children.value_at(i).tally.floor()
-  }
+// How much more than their floors some children can hold.
+spec fn slack_of(children: [Category]) -> Int {
+  children.sum(child => child.tally.ceiling()) - children.sum(child => child.tally.floor())
+}
 
+// Builds a part for each child, which together hold this much more than their floors.
+pub spec fn example_parts(children: [Category], spare: Int) -> List<World> {
+  require spare == 0 or 0 < spare <= slack_of(children)
+  claim result.size == children.size
+  claim every i, child in children { agrees(result[i], child) }
+  claim result.sum(part => part.amount) == children.sum(child => child.tally.floor()) + spare
+
+  last = children.last() else return []
+  extra = min(spare, last.tally.ceiling() - last.tally.floor())
+  example_parts(children[..children.size - 1], spare - extra)
+    + [example(last, last.tally.floor() + extra)]
+}
+
+// The same for the first few of a category's own children, which shows that the recursion ends.
+spec fn first_parts(category: Category, count: Int, spare: Int) -> List<World> {
+  require 0 <= count <= category.children.size
+  require spare == 0 or 0 < spare <= slack_of(category.children.values()[..count])
+  claim result.size == count
+  claim every i, part in result { agrees(part, category.children.value_at(i)) }
   claim result.sum(part => part.amount)
-    == category.children.values()[..count].sum(child => child.tally.floor())
+    == category.children.values()[..count].sum(child => child.tally.floor()) + spare
 
   if count == 0 { return [] }
   child = category.children.value_at(count - 1)
-  least_parts(category, count - 1) + [example(child, child.tally.floor())]
+  extra = min(spare, child.tally.ceiling() - child.tally.floor())
+  first_parts(category, count - 1, spare - extra) + [example(child, child.tally.floor() + extra)]
 }
