@@ -60,7 +60,6 @@ pub fn Totals.state(edit self, path: [Text], amount: Int) fails Refusal {
     succeeds or fails Refusal { reason: :closed_to(_) | :too_large, .. }
   } by {
     world.could_be_is_allowed(old @root, path, amount)
-    category.every_category_fits(old @root, path, path.size)
   }
 
   @state_range(path, amount, amount)

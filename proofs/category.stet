@@ -143,25 +143,6 @@ pub proof fn children_hold_at_least(root: Category, path: [Text]) {
   } by {
     ignores_rest(root, path, name, path.size)
   }
-
-  sum_by_name(root, path, names, children)
-}
-
-proof fn sum_by_name(root: Category, path: [Text], names: [Text], children: [Category]) {
-  spec parent = root.at(path, path.size)
-  spec least = root.least_at(path, path.size)
-
-  require names.size == children.size
-  require every i, name in names {
-    root.least_at(path + [name], path.size + 1) == parent.least_of(children[i], least)
-  }
-
-  claim names.sum(name => root.least_at(path + [name], path.size + 1))
-    == children.sum(child => parent.least_of(child, least))
-
-  if names.size > 0 {
-    sum_by_name(root, path, names[..names.size - 1], children[..names.size - 1])
-  }
 }
 
 proof fn ignores_rest(root: Category, path: [Text], name: Text, depth: Int) {

@@ -101,8 +101,6 @@ proof fn can_list_above(root: Category, path: [Text], depth: Int) {
 pub proof fn unlistable_below(root: Category, path: [Text], depth: Int) {
   require 0 <= depth <= path.size
   claim root.can_list(path, depth) or not root.can_list(path, path.size)
-
-  if root.can_list(path, path.size) { can_list_above(root, path, depth) }
 }
 
 // If the whole map's floor would fit in an Int, so would each one on the path.
@@ -161,7 +159,6 @@ pub proof fn overlap_fits(root: Category, path: [Text], figure: Range, amount: I
 
   proposal = Proposal { root, path, change: :set_figure(figure) }
   tally_after_is_right(proposal)
-  every_category_fits(root, path, path.size)
   if root.can_list(path, path.size) and figure.has(amount) and is_allowed(root, path, amount) {
     overlaps_above(proposal, path.size)
   }
