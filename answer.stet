@@ -2,6 +2,7 @@
 
 import ./category { Place }
 import ./range { Amount, Range }
+import ./tally { Span, no_limit }
 
 pub type Answer =
   // Someone stated exactly this amount.
@@ -55,9 +56,15 @@ pub fn answer_for(place: Place) -> Answer {
 pub fn remainder_for(place: Place) -> Range {
   proved require place.is_consistent()
 
-  least = Int(place.bounds.floor)
-  explained = place.category.explained(least)
-  greatest = Amount.of(place.bounds.ceiling)
-    else return Range { least: least - explained, greatest: none }
-  Range { least: least - explained, greatest: greatest - explained }
+  subtract(place.bounds, place.category.explained(Int(place.bounds.floor)))
+}
+
+// This is a function of its own because an importer's `claim never panics` can rely on a
+// `proved require`, but not on the claims of `explained`.
+fn subtract(bounds: Span, explained: i128) -> Range {
+  proved require 0 <= explained <= bounds.floor <= bounds.ceiling and bounds.floor < no_limit
+
+  least = Int(bounds.floor - explained)
+  if bounds.ceiling >= no_limit { return Range { least, greatest: none } }
+  Range { least, greatest: Int(bounds.ceiling - explained) }
 }

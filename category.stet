@@ -80,10 +80,10 @@ pub fn Category.locate(self, path: [Text]) -> Place {
 }
 
 // Returns the sum of the children's least amounts, given the category's own least amount.
-pub fn Category.explained(self, least: Amount) -> Amount {
+pub fn Category.explained(self, least: Amount) -> i128 {
   proved require @tally.floor() <= least <= @tally.ceiling()
   claim result == @children.values().sum(child => @least_of(child, least))
-  claim result <= least
+  claim 0 <= result <= least
 
   proof sum_of_leasts(self, @children.values(), least)
   if not @tally.is_closed { return @tally.beneath }
@@ -98,11 +98,17 @@ pub fn Category.explained(self, least: Amount) -> Amount {
 
   // There are ranges beneath the category, or one of those would have applied.
   var sum: i128 = 0
-  for _, child in @children {
-    sum += max(child.tally.floor(), child.tally.ceiling() - slack)
+  for i in 0..@children.size {
+    invariant sum == @children.values()[..i].sum(child => @least_of(child, least))
+
+    // An importer's `claim never panics` needs this.
+    invariant 0 <= sum <= i * no_limit
+
+    child = @children.value_at(i).tally
+    sum += max(child.floor(), child.ceiling() - slack)
   }
 
-  Int(sum)
+  sum
 }
 
 // Returns the tally that a change would leave, which may be an impossible one.
