@@ -9,12 +9,16 @@ cd "$folder"
 stet new . tool empty > /dev/null
 stet add "$package" local/totals > /dev/null
 
-# The example prints what its comments say.
-awk '/^```/ { inside = ($0 == "```stet"); next } inside' "$package/README.md" > src/main.stet
-sed -n 's|.*Console\.print.*  // ||p' src/main.stet > expected
-test -s expected
-stet run > printed
-diff expected printed
+# Each example prints what its comments say.
+awk '/^```/ { inside = ($0 == "```stet"); count += inside; next } inside { print > "example" count }' \
+  "$package/README.md"
+for example in example*; do
+  mv "$example" src/main.stet
+  sed -n 's|.*Console\.print.*  // ||p' src/main.stet > expected
+  test -s expected
+  stet run > printed
+  diff expected printed
+done
 
 # The way to read a path gives the category that a line means.
 recipe=$(sed -n 's/.*To read one from a line, write `\([^`]*\)`.*/\1/p' "$package/README.md")
