@@ -56,7 +56,8 @@ pub fn Tally.loose_count(self) -> Size {
   if @is_loose() { 1 } else { 0 }
 }
 
-// Returns the bounds of a listed child, given those of the category itself.
+// Returns the bounds of a child, given those of the category itself. If those have no limit, then
+// no figure above the child has a greatest, and its siblings take nothing from it.
 pub fn Tally.share(self, bounds: Span, child: Tally) -> Span {
   proved require 0 <= bounds.floor <= bounds.ceiling <= no_limit
 
