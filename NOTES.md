@@ -1,17 +1,19 @@
 # Notes
 
 ## Open questions
-None.
+- Should a rename be refused if a closed total needs the category that it would replace? The ticket says that renaming works under a closed parent and replaces a listed name, and gives no exception. But take a closed total of 100, with Bath as 60 and Bth as 40. Renaming Bth to Bath would leave 40 to make up the 100, which breaks rules 1 and 2. So it's refused as `:short(60)`, just as removing Bath is. Reopening the total, or withdrawing its figure, lets it through.
 
 ## Rules that must always hold
 1. The amounts beneath a category never exceed its figure's greatest, and those beneath a closed category can always reach its least.
-2. An edit that makes the figures impossible is refused with the deepest impossible category named, and changes nothing. Any other is accepted, in whatever order the figures arrive, unless its own figure is negative or makes no sense, it adds a child to a closed category, or the whole map's least amount outgrows an Int.
+2. An edit that makes the figures impossible is refused with the deepest impossible category named, and changes nothing. Any other is accepted, in whatever order the figures arrive, unless its own figure is negative or makes no sense, it adds a child to a closed category, it renames the whole map or a path that isn't listed, or the whole map's least amount outgrows an Int.
 3. The least and greatest amounts are exact: the true amount is never outside them, and every amount within them is possible. A greatest above 2^63 - 1 is given as no limit, and is never a reason to refuse.
 4. An amount is called deduced only when its bounds meet, and stated only when its figure is exact.
 5. Withdrawing, widening or correcting a figure leaves nothing behind that rested on it, and changes no other figure. A figure reads back with its own ends, however others narrow its amount.
 6. The bounds of a category's remainder are its least and greatest amounts, each less the sum of its listed children's least amounts. It has a single remainder just when its amount is stated or deduced.
-7. An edit lists nothing but its path and that path's ancestors. Only `remove` unlists, and it takes all that's at or beneath its path and nothing else.
-8. No call's time grows with the map, except that `children` sorts, `remove` frees, and a remainder may visit each child of a closed category that has ranges beneath it.
+7. Apart from `rename`, an edit lists nothing but its path and that path's ancestors, and only `remove` unlists. It takes all that's at or beneath its path and nothing else.
+8. No call's time grows with the map, except that `children` sorts, `remove` frees, `rename` frees what it replaces, and a remainder may visit each child of a closed category that has ranges beneath it.
+9. A renamed category keeps its parent, its figure, its closed mark and all that's beneath it, and nothing is left under its old name. If the parent listed the new name, that category goes with all that's beneath it, and no answer still rests on it. No other figure, closed mark or listing changes.
+10. Renaming to a name that the parent doesn't list changes no amount, label or remainder. Those of the category and its descendants are just found under the new name.
 
 ## Other rules
 - If an edit could be refused for several reasons, it gets the first of these: `:negative`, `:least_above_greatest` or `:unit_below_one`, `:not_a_multiple`, `:closed_to`, `:exceeded` or `:short`, and `:too_large`.
