@@ -26,7 +26,13 @@ pub const blank = Category {}
 pub data Place { category: read Category, bounds: Span }
 
 // An edit of one category. Each of them also lists the category and its ancestors, if they're new.
-pub type Change = list | set_figure(Range?) | set_closed(Bool) | remove_child(Text)
+pub type Change =
+  | list
+  | set_figure(Range?)
+  | set_closed(Bool)
+  | remove_child(Text)
+  // Lists the child that has either name under the other. No tally depends on a name.
+  | swap_names(Text, Text)
 
 // Finds the category at a path below this root, if it's listed.
 pub fn Category.find(self, path: [Text]) -> read Category? {
@@ -114,7 +120,7 @@ pub fn Category.explained(self, least: Amount) -> i128 {
 // Returns the tally that a change would leave, which may be an impossible one.
 pub fn Category.tally_after(self, change: Change) -> Tally {
   match change {
-    :list => @tally
+    :list | :swap_names(_, _) => @tally
     :set_figure(figure) => Tally { ..@tally, figure }
     :set_closed(is_closed) => Tally { ..@tally, is_closed }
     :remove_child(name) => {
@@ -157,6 +163,7 @@ pub fn Category.apply(edit self, path: [Text], change: Change) {
   prove current.tally_after(change).is_consistent()
   current.tally = current.tally_after(change)
   if change is :remove_child(name) { current.children.swap_remove(name) }
+  if change is :swap_names(first, second) { current.swap_names(first, second) }
 
   for depth, name in reverse path {
     invariant ancestors.size == depth
@@ -179,6 +186,14 @@ pub fn Category.apply(edit self, path: [Text], change: Change) {
   }
 
   self = current
+}
+
+// The children are moved and not copied, so their size doesn't matter.
+fn Category.swap_names(edit self, first: Str, second: Str) {
+  was_first = @children.swap_remove(first)
+  was_second = @children.swap_remove(second)
+  if take was_first is some(child) { @children[second] = child }
+  if take was_second is some(child) { @children[first] = child }
 }
 
 // Moves a child out, and leaves a blank one in its place, which is loose.

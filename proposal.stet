@@ -34,6 +34,7 @@ pub spec fn Proposal.is_explained_by(self, refusal: Refusal) -> Bool {
 
   match refusal.reason {
     :negative | :least_above_greatest | :unit_below_one | :not_a_multiple => false
+    :not_listed | :no_name => false
     :exceeded(excess) => excess > 0
       and @figure(depth)?.greatest is some(greatest)
       and @is_least_beneath(depth, greatest + excess)

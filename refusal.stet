@@ -27,6 +27,10 @@ pub type Reason =
   | closed_to(Text)
   // The least that the figures could add up to would be more than an Int can hold.
   | too_large
+  // The category can't be renamed, since it isn't listed.
+  | not_listed
+  // The whole map can't be renamed, since it has no name.
+  | no_name
 
 // An edit that was refused, and so changed nothing. The category is the one whose rule would have
 // been broken, which may be above the one that was edited.
@@ -45,6 +49,8 @@ Refusal is Shown {
         "{name}: the amounts beneath it would fall {shortfall} short of its total"
       :closed_to(child) => "{name}: it's closed, and doesn't list {printed(child)}"
       :too_large => "{name}: the figures would add up to more than {Int.max_value()}"
+      :not_listed => "{name}: it isn't listed"
+      :no_name => "{name}: it has no name"
     }
   }
 }

@@ -227,6 +227,22 @@ pub fn Totals.remove(edit self, path: [Text]) fails Refusal {
   if @is_listed(path) { @change(path[..path.size - 1], :remove_child(name)) }
 }
 
+// Gives a category a new name under the same parent, and returns whether that replaced another. If
+// the parent lists the name already, that category is removed, unless a closed total needs it.
+pub fn Totals.rename(edit self, path: [Text], new_name: Str) -> ignorable Bool fails Refusal {
+  name = path.last() else fail Refusal { category: [], reason: :no_name }
+  if not @is_listed(path) { fail Refusal { category: path, reason: :not_listed } }
+  if name == new_name { return false }
+
+  parent = path[..path.size - 1]
+  replaces = @is_listed(parent + [new_name])
+  if replaces { @change(parent, :remove_child(new_name)) }
+
+  // The new name is free now, so the swap leaves nothing under the old one.
+  @root.apply(parent, :swap_names(name, new_name))
+  replaces
+}
+
 fn Totals.change(edit self, path: [Text], change: Change) fails Refusal {
   spec before = (old @root).at(path, path.size).tally
   spec after = (old @root).at(path, path.size).tally_after(change)
