@@ -32,8 +32,14 @@ type Action =
   | close
   | reopen
   | remove
+  | rename(Text)
+
+// Renaming could take a tree past five leaves, so it's tried on paths of its own, further down.
+type KeepsNames = Action where it is not :rename(_)
 
 data Step { action: Action, path: List<Text> }
+
+type Outcome = accepted | replaced | refused(Refusal)
 
 // Stands for every amount that's more than the figures on five leaves could add up to.
 const huge = 21
@@ -159,20 +165,32 @@ fn Model.remainder(self, path: [Text]) -> Range {
 }
 
 // Takes a step, or else refuses it and names the deepest category that it would make impossible.
-fn Model.take_step(edit self, step: Step) -> Refusal? {
+fn Model.take_step(edit self, step: Step) -> Outcome {
   var next = self
-  next.record(step) catch refusal { return refusal }
+  next.record(step) catch refusal { return :refused(refusal) }
   broken = next.listed.keys().filter(path => not next.is_possible(path))
   if broken.max_by(path => path.size) is some(deepest) {
-    return Refusal { category: deepest, reason: next.misfit(deepest) }
+    return :refused(Refusal { category: deepest, reason: next.misfit(deepest) })
   }
 
   if members(next.amounts([], [], any_amount))[0] > Int.max_value() / @unit {
-    return Refusal { category: [], reason: :too_large }
+    return :refused(Refusal { category: [], reason: :too_large })
   }
 
+  // A rename only lowers the number of categories by replacing one.
+  has_replaced = step.action is :rename(_) and next.listed.size < @listed.size
   self = next
-  none
+  if has_replaced { :replaced } else { :accepted }
+}
+
+fn Model.rename(edit self, path: [Text], name: Text) fails Refusal {
+  if path.is_empty() { fail Refusal { category: [], reason: :no_name } }
+  if not @listed.has(path) { fail Refusal { category: path, reason: :not_listed } }
+
+  new_path = path[..path.size - 1] + [name]
+  moved = @listed.filter((other, _) => is_within(other, path))
+  @listed.retain((other, _) => not is_within(other, path) and not is_within(other, new_path))
+  for other, facts in moved { @listed[new_path + other[path.size..]] = facts }
 }
 
 fn Model.state(edit self, path: [Text], figure: u64) fails Refusal {
@@ -212,10 +230,11 @@ fn Model.record(edit self, step: Step) fails Refusal {
     :reopen => if edit @listed.get(path) is some(facts) { facts.is_closed = false }
     :remove if path.is_empty() => self = Model.new(@unit)
     :remove => @listed.retain((other, _) => not is_within(other, path))
+    :rename(name) => @rename(path, name)
   }
 }
 
-fn take_step(edit totals: Totals, step: Step, unit: Int) fails Refusal {
+fn take_step(edit totals: Totals, step: Step, unit: Int) -> Outcome fails Refusal {
   match step.action {
     :state(figure) => totals.state(step.path, figure * unit)
     :state_range(least, greatest) =>
@@ -227,19 +246,21 @@ fn take_step(edit totals: Totals, step: Step, unit: Int) fails Refusal {
     :close => totals.close(step.path)
     :reopen => totals.reopen(step.path)
     :remove => totals.remove(step.path)
+    :rename(name) => if totals.rename(step.path, name) { return :replaced }
   }
+
+  :accepted
 }
 
-fn refusal_of(edit totals: Totals, step: Step, unit: Int) -> Refusal? {
-  take_step(edit totals, step, unit) catch refusal { return refusal }
-  none
+fn outcome_of(edit totals: Totals, step: Step, unit: Int) -> Outcome {
+  take_step(edit totals, step, unit) catch refusal { :refused(refusal) }
 }
 
 // Takes each step in both, and then reads all of these paths from both.
 fn compare(steps: [Step], paths: [List<Text>], unit: Int = 1) {
   var totals = Totals.new(), model = Model.new(unit)
   for step in steps {
-    expect refusal_of(edit totals, step, unit) == model.take_step(step)
+    expect outcome_of(edit totals, step, unit) == model.take_step(step)
 
     for path in paths {
       answer = model.answer(path)
@@ -256,7 +277,7 @@ fn compare(steps: [Step], paths: [List<Text>], unit: Int = 1) {
   }
 }
 
-test "it agrees with a search of every amount" (steps: List<(Action, Pick)>) {
+test "it agrees with a search of every amount" (steps: List<(KeepsNames, Pick)>) {
   compare(steps.map(((action, pick)) => Step { action, path: few_paths[pick] }), few_paths)
 }
 
@@ -353,3 +374,55 @@ test "it agrees on ranges in a tree from any seed" (seed: Int) {
   steps = random_steps(edit rng, paths)
   compare(with_ranges(edit rng, steps), paths)
 }
+
+// A shape has the names at each level of a tree. Siblings have the same paths beneath them, so
+// renaming one to another never leads outside the tree.
+type Shape = List<List<Text>>
+
+const shapes: List<Shape> = [
+  [["a", "b"], ["a", "b"]],
+  [["a"], ["a", "A", "", "b"]],
+  [["a"], ["a", "b"], ["b"], ["a", "b"]],
+]
+
+// Returns the paths of a shape, and a fifth leaf beside it.
+fn paths_of(shape: Shape) -> List<List<Text>> {
+  var paths: List<List<Text>> = [[]]
+  for depth, names in shape {
+    parents = paths.filter(path => path.size == depth)
+    paths.append(parents.flat_map(parent => names.map(name => parent + [name])))
+  }
+
+  paths.push(["z"])
+  paths
+}
+
+// Puts a rename after some of the steps. It may be of the whole map, but not of the fifth leaf.
+fn with_renames(edit rng: random.Rng, steps: [Step], shape: Shape) -> List<Step> {
+  paths = paths_of(shape)
+  var all = List<Step>()
+  for step in steps {
+    all.push(step)
+    if rng.below(3) > 0 { continue }
+    path = paths[rng.below(paths.size - 1)]
+    names = shape[max(path.size - 1, 0)]
+    all.push(Step { action: :rename(names[rng.below(names.size)]), path })
+  }
+
+  all
+}
+
+fn compare_renames(seed: Int, unit: Int) {
+  var rng = random.new(seed)
+  shape = shapes[rng.below(shapes.size)]
+  paths = paths_of(shape)
+  var steps = random_steps(edit rng, paths)
+  if rng.below(2) == 0 { steps = with_ranges(edit rng, steps) }
+  compare(with_renames(edit rng, steps, shape), paths, unit)
+}
+
+test "it agrees on renames among other edits" {
+  compare_renames(seed: each(300..400), unit: each(1, Int.max_value() / 7))
+}
+
+test "it agrees on renames from any seed" (seed: Int) { compare_renames(seed, unit: 1) }
