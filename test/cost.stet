@@ -11,6 +11,7 @@ type Calls =
   | read
   | ranges
   | closed_remainder
+  | rename
 
 type Figures = exact | ranged
 
@@ -82,6 +83,17 @@ fn make(edit totals: Totals, calls: Calls) -> Bool {
       for town in ["town 0", "town 1"] { totals.state(["region", town], 1) }
       totals.reopen(region)
       is_right
+    }
+    :rename => {
+      // The region has all the towns beneath it, and a town has them beside it.
+      totals.list(["regoin"])
+      replaces_region = totals.rename(region, "regoin")
+      replaces_town = totals.rename(["regoin", "town 0"], "twon 0")
+      totals.list(["regoin", "town 0"])
+      replaces_region
+        and not replaces_town
+        and totals.rename(["regoin", "twon 0"], "town 0")
+        and not totals.rename(["regoin"], "region")
     }
   }
 }

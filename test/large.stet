@@ -97,10 +97,46 @@ fn descend_through_ranges(depth: Int) {
   check(refusal.category.is_empty() and refusal.reason == :exceeded(1), "a distant refusal")
 }
 
+// Renames each town of a closed region, and then the region, and then replaces that.
+fn rename_widely(towns: Int) {
+  var totals = Totals.new()
+  for town in 0..towns { totals.state(["Nrth", "twon {town}"], 3) }
+  totals.close(["Nrth"])
+  for town in 0..towns {
+    check(not totals.rename(["Nrth", "twon {town}"], "town {town}"), "a renamed town")
+  }
+
+  check(not totals.rename(["Nrth"], "North"), "a renamed region")
+  check(totals.amount(["North"]) == :deduced(3 * towns), "a renamed region's amount")
+  for town in 0..towns {
+    check(totals.amount(["North", "town {town}"]) == :stated(3), "a town under its new names")
+  }
+
+  totals.state(["Nroth"], 7)
+  check(totals.rename(["Nroth"], "North"), "a replaced region")
+  check(totals.amount([]) == :bounded(7, none), "the total without the towns")
+}
+
+// Renames both ends of a path, and then replaces all of it.
+fn rename_deeply(depth: Int) {
+  var path = List.filled_by(depth, level => "level {level}"), totals = Totals.new()
+  totals.state(path, 4)
+  check(not totals.rename(path, "bottom"), "a deep rename")
+  check(not totals.rename(path[..1], "top"), "a rename above a deep path")
+  path[0] = "top"
+  path[depth - 1] = "bottom"
+  check(totals.amount(path) == :stated(4), "a deep category under its new names")
+
+  totals.list(["other"])
+  check(totals.rename(["other"], "top") and not totals.is_listed(path), "a deep replacement")
+}
+
 fn main() {
   fill(regions: 1)
   fill(regions: 1000)
   descend(1_000_000)
   fill_with_ranges(1_000_000)
   descend_through_ranges(1_000_000)
+  rename_widely(1_000_000)
+  rename_deeply(1_000_000)
 }
