@@ -426,3 +426,14 @@ test "it agrees on renames among other edits" {
 }
 
 test "it agrees on renames from any seed" (seed: Int) { compare_renames(seed, unit: 1) }
+
+// Random steps seldom replace a category that a closed total needs.
+test "it agrees on which replacements leave a closed total short" {
+  figures: List<Action> = [:list, :state(0), :state(2), :state_range(1, 3)]
+  paths: List<List<Text>> = [[], ["a"], ["a", "x"], ["a", "y"]]
+  var steps = List<Step>()
+  for path in paths { steps.push(Step { action: each(figures), path }) }
+  for path in paths[..2] { steps.push(Step { action: :close, path }) }
+  steps.push(Step { action: :rename("y"), path: ["a", "x"] })
+  compare(steps, paths)
+}
