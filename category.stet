@@ -1,7 +1,7 @@
 // The tree of categories. Each keeps a tally of its children, so that a read or an edit only has to
 // visit the categories on its path. Both are loops, so a path can be of any depth.
 
-part proofs/category
+part proofs/category, proofs/swap
 
 import ./proposal {
   Proposal, beneath_is_bounded, children_but, level_fits, level_is_right, tally_after_is_right,
@@ -190,6 +190,8 @@ pub fn Category.apply(edit self, path: [Text], change: Change) {
 
 // The children are moved and not copied, so their size doesn't matter.
 fn Category.swap_names(edit self, first: Str, second: Str) {
+  claim @tally == old @tally and has_swapped(old self, self, first, second)
+
   was_first = @children.swap_remove(first)
   was_second = @children.swap_remove(second)
   if take was_first is some(child) { @children[second] = child }
@@ -306,6 +308,25 @@ spec fn keeps_siblings(before: Category, after: Category, name: Str) -> Bool {
   }
 }
 
+spec fn has_swapped(before: Category, after: Category, first: Str, second: Str) -> Bool {
+  every name: Text {
+    identical(after.children.get(swapped(name, first, second)), before.children.get(name))
+  }
+}
+
+spec fn swapped(name: Text, first: Text, second: Text) -> Text {
+  if name == first { second } else if name == second { first } else { name }
+}
+
+// Where what was at `other` is found after an edit.
+pub spec fn destination(path: [Text], change: Change, other: [Text]) -> List<Text> {
+  if change is :swap_names(first, second) and path.size < other.size and path.is_prefix_of(other) {
+    return other.with_item_at(path.size, swapped(other[path.size], first, second))
+  }
+
+  other
+}
+
 // Whether the figure and the closed mark are what this change makes them.
 pub spec fn is_changed(before: Tally, after: Tally, change: Change) -> Bool {
   after.figure == (if change is :set_figure(figure) { figure } else { before.figure })
@@ -313,7 +334,8 @@ pub spec fn is_changed(before: Tally, after: Tally, change: Change) -> Bool {
       == (if change is :set_closed(is_closed) { is_closed } else { before.is_closed })
 }
 
-// Whether the figure, the closed mark and the listing at `other` are what an edit makes them.
+// Whether the figure, the closed mark and the listing that were at `other` are what an edit makes
+// them.
 pub spec fn is_edit_at(
   before: Category,
   after: Category,
@@ -325,10 +347,11 @@ pub spec fn is_edit_at(
     return identical(after.at(other, other.size), blank) and not after.lists(other, other.size)
   }
 
-  after.lists(other, other.size) == (before.lists(other, other.size) or other.is_prefix_of(path))
+  moved = destination(path, change, other)
+  after.lists(moved, other.size) == (before.lists(other, other.size) or other.is_prefix_of(path))
     and is_changed(
       before.at(other, other.size).tally,
-      after.at(other, other.size).tally,
+      after.at(moved, other.size).tally,
       if other == path { change } else { :list },
     )
 }
@@ -356,6 +379,8 @@ pub spec fn is_edit(before: Category, after: Category, path: [Text], change: Cha
   is_changed(before.tally, after.tally, change)
     and if change is :remove_child(name) {
       not after.children.has(name) and keeps_siblings(before, after, name)
+    } else if change is :swap_names(first, second) {
+      has_swapped(before, after, first, second)
     } else {
       identical(after.children, before.children)
     }

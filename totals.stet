@@ -6,6 +6,8 @@
 
 pub module
 
+part proofs/totals
+
 // A claim says nothing about a call that doesn't return, so these rule such calls out.
 must not panic
 must terminate
@@ -230,17 +232,95 @@ pub fn Totals.remove(edit self, path: [Text]) fails Refusal {
 // Gives a category a new name under the same parent, and returns whether that replaced another. If
 // the parent lists the name already, that category is removed, unless a closed total needs it.
 pub fn Totals.rename(edit self, path: [Text], new_name: Str) -> ignorable Bool fails Refusal {
+  spec new_path = renamed(path, new_name)
+  claim (succeeds and new_path != path) or identical(self, old self)
+  claim if succeeds { result == (new_path != path and (old self).lists(new_path)) }
+  claim if path.is_empty() {
+    fails refusal and refusal.category == path and refusal.reason is :no_name
+  } else if not (old self).lists(path) {
+    fails refusal and refusal.category == path and refusal.reason is :not_listed
+  } else if new_path == path or not (old self).lists(new_path) {
+    succeeds
+  } else {
+    // Names don't bear on what's possible, so it's enough to judge the replaced category's loss.
+    loss = (old self).propose(path[..path.size - 1], :remove_child(new_name))
+    succeeds == loss.is_acceptable()
+      and if fails refusal {
+        loss.is_explained_by(refusal) and (old self).is_marked(path[..path.size - 1])
+      }
+  }
+
+  // The new path has just what the old one had, and so nothing of a category that was replaced.
+  // Unless there was one, it has the same amounts, labels and remainders too.
+  claim every other: List<Text> {
+    if succeeds and path.is_prefix_of(other) {
+      moved = new_path + other[path.size..]
+      @is_same_as(moved, old self, other) and (result or @answers_as(moved, old self, other))
+    }
+  }
+
+  // Nothing is left under the old name.
+  claim every other: List<Text> {
+    if succeeds and new_path != path and path.is_prefix_of(other) { @has_nothing_at(other) }
+  }
+
+  // Nothing changes anywhere else, and only a replacement can change an answer there.
+  claim every other: List<Text> {
+    if succeeds and not path.is_prefix_of(other) and not new_path.is_prefix_of(other) {
+      @is_same_at(old self, other) and (result or @answers_as(other, old self, other))
+    }
+  }
+
   name = path.last() else fail Refusal { category: [], reason: :no_name }
   if not @is_listed(path) { fail Refusal { category: path, reason: :not_listed } }
   if name == new_name { return false }
 
   parent = path[..path.size - 1]
-  replaces = @is_listed(parent + [new_name])
-  if replaces { @change(parent, :remove_child(new_name)) }
-
-  // The new name is free now, so the swap leaves nothing under the old one.
-  @root.apply(parent, :swap_names(name, new_name))
+  sibling = parent + [new_name]
+  prove sibling[..sibling.size - 1] == parent and path == parent + [name]
+  replaces = @is_listed(sibling)
+  if replaces { @remove(sibling) }
+  @rename_child(parent, name, new_name)
   replaces
+}
+
+// The new name is free, so swapping the two leaves nothing under the old one.
+fn Totals.rename_child(edit self, parent: [Text], name: Text, new_name: Text) {
+  spec path = parent + [name]
+  spec new_path = parent + [new_name]
+  spec swap = Change.swap_names(name, new_name)
+  proved require @lists(path) and not @lists(new_path)
+  claim every other: List<Text> {
+    if path.is_prefix_of(other) {
+      moved = new_path + other[path.size..]
+      @is_same_as(moved, old self, other)
+        and @answers_as(moved, old self, other)
+        and @has_nothing_at(other)
+    }
+  } by {
+    if path.is_prefix_of(other) {
+      rest = other[path.size..]
+      prove other == path + rest
+      category.moves_subtree(parent, name, new_name, rest)
+      category.unlisted_is_blank(old @root, new_path, new_path + rest)
+      swap_moves_answers(old self, self, parent, swap, other)
+      swap_moves_answers(old self, self, parent, swap, new_path + rest)
+    }
+  }
+
+  claim every other: List<Text> {
+    path.is_prefix_of(other)
+      or new_path.is_prefix_of(other)
+      or (@is_same_at(old self, other) and @answers_as(other, old self, other))
+  } by {
+    category.leaves_others(parent, name, new_name, other)
+    swap_moves_answers(old self, self, parent, swap, other)
+  }
+
+  proof category.unlisted_is_blank(@root, parent, path)
+  proof category.listed_can_list(@root, parent, parent.size)
+  proof proposal.widening_fits(@root, parent, swap)
+  @root.apply(parent, :swap_names(name, new_name))
 }
 
 fn Totals.change(edit self, path: [Text], change: Change) fails Refusal {
@@ -425,7 +505,33 @@ pub spec fn Totals.also_lists(self, before: Totals, path: [Text]) -> Bool {
 }
 
 pub spec fn Totals.is_same_at(self, before: Totals, path: [Text]) -> Bool {
-  @figure_at(path) == before.figure_at(path)
-    and @is_marked(path) == before.is_marked(path)
-    and @lists(path) == before.lists(path)
+  @is_same_as(path, before, path)
+}
+
+// Whether a path has the figure, the closed mark and the listing that another one had.
+pub spec fn Totals.is_same_as(self, path: [Text], before: Totals, old_path: [Text]) -> Bool {
+  @figure_at(path) == before.figure_at(old_path)
+    and @is_marked(path) == before.is_marked(old_path)
+    and @lists(path) == before.lists(old_path)
+}
+
+// Whether a path has the amount, the label and the remainder that another one had.
+pub spec fn Totals.answers_as(self, path: [Text], before: Totals, old_path: [Text]) -> Bool {
+  @figure_at(path) == before.figure_at(old_path)
+    and @least(path) == before.least(old_path)
+    and @root.most_at(path, path.size) == before.root.most_at(old_path, old_path.size)
+    and @explained(path) == before.explained(old_path)
+}
+
+// `answers_as` can't make these calls itself, since a claim's paths may be longer than a program's.
+pub proof fn answers_are_equal(after: Totals, path: [Text], before: Totals, old_path: [Text]) {
+  require after.answers_as(path, before, old_path)
+  claim after.amount(path) == before.amount(old_path)
+  claim after.remainder(path) == before.remainder(old_path)
+  claim after.unexplained(path) == before.unexplained(old_path)
+}
+
+// A path with another name at its end. The empty path has no name to change.
+pub spec fn renamed(path: [Text], name: Text) -> List<Text> {
+  if path.size == 0 { [] } else { path[..path.size - 1] + [name] }
 }

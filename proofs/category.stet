@@ -34,7 +34,7 @@ pub proof fn floors_are_within_ceilings(children: [Category]) {
     <= children.size * no_limit
 }
 
-// Says what an edit does at any path.
+// Says what an edit does to what was at any path.
 pub proof fn edit_is_local(
   before: Category,
   after: Category,
@@ -58,14 +58,16 @@ proof fn edit_at_depth(
 ) {
   require is_edit(before, after, path, change)
   require 0 <= depth <= other.size
+
+  spec moved = destination(path, change, other)
   claim if depth <= path.size and other[..depth] == path[..depth] {
-    is_edit(before.at(other, depth), after.at(other, depth), path[depth..], change)
-      and after.lists(other, depth)
+    is_edit(before.at(other, depth), after.at(moved, depth), path[depth..], change)
+      and after.lists(moved, depth)
   } else if removes(path, change, other, depth) {
     identical(after.at(other, depth), blank) and not after.lists(other, depth)
   } else {
-    identical(before.at(other, depth), after.at(other, depth))
-      and after.lists(other, depth) == before.lists(other, depth)
+    identical(before.at(other, depth), after.at(moved, depth))
+      and after.lists(moved, depth) == before.lists(other, depth)
   }
 
   if depth > 0 { edit_at_depth(before, after, path, change, other, depth - 1) }
