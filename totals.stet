@@ -277,7 +277,6 @@ pub fn Totals.rename(edit self, path: [Text], new_name: Str) -> ignorable Bool f
 
   parent = path[..path.size - 1]
   sibling = parent + [new_name]
-  prove sibling[..sibling.size - 1] == parent and path == parent + [name]
   replaces = @is_listed(sibling)
   if replaces { @remove(sibling) }
   @rename_child(parent, name, new_name)
@@ -300,8 +299,6 @@ fn Totals.rename_child(edit self, parent: [Text], name: Text, new_name: Text) {
   } by {
     if path.is_prefix_of(other) {
       rest = other[path.size..]
-      prove other == path + rest
-      category.moves_subtree(parent, name, new_name, rest)
       category.unlisted_is_blank(old @root, new_path, new_path + rest)
       swap_moves_answers(old self, self, parent, swap, other)
       swap_moves_answers(old self, self, parent, swap, new_path + rest)
@@ -313,7 +310,6 @@ fn Totals.rename_child(edit self, parent: [Text], name: Text, new_name: Text) {
       or new_path.is_prefix_of(other)
       or (@is_same_at(old self, other) and @answers_as(other, old self, other))
   } by {
-    category.leaves_others(parent, name, new_name, other)
     swap_moves_answers(old self, self, parent, swap, other)
   }
 

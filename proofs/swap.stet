@@ -2,19 +2,6 @@
 
 part of category
 
-// What's beneath either name moves to the other.
-pub proof fn moves_subtree(path: [Text], first: Text, second: Text, rest: [Text]) {
-  spec swap = Change.swap_names(first, second)
-  claim destination(path, swap, path + [first] + rest) == path + [second] + rest
-  claim destination(path, swap, path + [second] + rest) == path + [first] + rest
-}
-
-pub proof fn leaves_others(path: [Text], first: Text, second: Text, other: [Text]) {
-  claim (path + [first]).is_prefix_of(other)
-    or (path + [second]).is_prefix_of(other)
-    or destination(path, :swap_names(first, second), other) == other
-}
-
 // Whether one tree is the other with two names swapped at a listed path.
 pub spec fn is_swap(before: Category, after: Category, path: [Text], swap: Change) -> Bool {
   swap is :swap_names(_, _) and before.lists(path, path.size) and is_edit(before, after, path, swap)
@@ -40,7 +27,6 @@ pub proof fn swap_keeps_bounds(
   edit_at_depth(before, after, path, swap, other, depth)
   if depth <= path.size and other[..depth] == path[..depth] {
     same_start(before, other, path, depth)
-    unlisted_from(before, path, depth)
     alike_on_path(before, after.at(destination(path, swap, other), depth), path, swap, depth)
   }
 
@@ -84,11 +70,6 @@ proof fn alike_explain_alike(before: Category, after: Category, least: Int) {
 
   slack = before.tally.capacity - least
   if before.tally.is_closed {
-    permutation_sum(
-      tallies(after),
-      tallies(before),
-      tally => max(tally.floor(), tally.ceiling() - slack),
-    )
     prove after.children.values().sum(child => after.least_of(child, least))
       == tallies(after).sum(tally => max(tally.floor(), tally.ceiling() - slack))
     prove before.children.values().sum(child => before.least_of(child, least))
@@ -113,6 +94,7 @@ proof fn same_start(root: Category, one: [Text], other: [Text], depth: Int) {
   if depth > 0 { same_start(root, one, other, depth - 1) }
 }
 
+// Works up from the swap, since each tally on the path comes from those beneath it.
 proof fn alike_on_path(root: Category, after: Category, path: [Text], swap: Change, depth: Int) {
   require 0 <= depth <= path.size and root.lists(path, path.size)
   require swap is :swap_names(_, _) and is_edit(root.at(path, depth), after, path[depth..], swap)
@@ -121,8 +103,6 @@ proof fn alike_on_path(root: Category, after: Category, path: [Text], swap: Chan
 
   before = root.at(path, depth)
   if depth < path.size {
-    prove path[depth..][1..] == path[depth + 1..]
-    unlisted_from(root, path, depth + 1)
     alike_on_path(root, after.child(path[depth]), path, swap, depth + 1)
     alike_by_children(before, after, path[depth], path[depth])
   } else if swap is :swap_names(first, second) {
@@ -130,6 +110,7 @@ proof fn alike_on_path(root: Category, after: Category, path: [Text], swap: Chan
   }
 }
 
+// Give the same name twice for children that have kept their names.
 proof fn alike_by_children(before: Category, after: Category, first: Text, second: Text) {
   require after.tally.figure == before.tally.figure
   require after.tally.is_closed == before.tally.is_closed
@@ -144,6 +125,8 @@ proof fn alike_by_children(before: Category, after: Category, first: Text, secon
   prove after.children.keys().all_distinct(name => name)
   prove every name in names { after.children.keys().has(name) }
   prove every name in after.children.keys() { names.has(name) } by {
+    // Swapping twice gives the name back.
+    prove swapped(swapped(name, first, second), first, second) == name
     prove before.children.has(swapped(name, first, second))
     prove before.children.keys().has(swapped(name, first, second))
   }
@@ -161,14 +144,4 @@ proof fn same_members(one: [Text], other: [Text]) {
   require one.all_distinct(name => name) and other.all_distinct(name => name)
   require (every name in one { other.has(name) }) and every name in other { one.has(name) }
   claim is_permutation(one, other)
-
-  prove every name in one + other { one.count_of(name) == other.count_of(name) } by {
-    counts_once(one, name)
-    counts_once(other, name)
-  }
-}
-
-proof fn counts_once(names: [Text], name: Text) {
-  require names.all_distinct(each => each)
-  claim names.count_of(name) == if names.has(name) { 1 } else { 0 }
 }
