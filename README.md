@@ -51,6 +51,25 @@ fn main() {
 ```
 `state_rounded` takes halves to have gone up. If they were rounded another way, use a range. With halves going to even, 320 to the nearest 10 is `state_range(path, 315, 325)`.
 
+## Mistyped names
+Rename a mistyped category. If you only withdraw its figure, it stays listed, and a closed parent may give it a share.
+
+```stet
+import local/totals { Totals }
+
+fn main() {
+  var hives = Totals.new()
+  hives.state(["Nrth", "Ayr"], 150)
+  hives.rename(["Nrth"], "North")
+  Console.print("{hives.amount(["North", "Ayr"])}")  // 150 (stated)
+
+  hives.state(["North", "Ary"], 160)  // A revised return, so Ayr is counted twice.
+  if hives.rename(["North", "Ary"], "Ayr") { Console.print("replaced") }  // replaced
+  Console.print("{hives.amount(["North"])}")  // 160 or more (bounded)
+}
+```
+If the parent already lists the new name, that category goes, with its figure, its closed mark and all that's beneath it. Nothing is merged. If a closed total couldn't be reached without it, the rename is refused as `:short`, so reopen that total or withdraw its figure first.
+
 ## Calls
 A path is a list of names from the top down. Names are compared exactly, and can hold any text. To read one from a line, write `line.split('/').filter(name => not name.is_empty()).map(name => copy name)`. The filter matters, since "" is a name like any other, and only `[]` is the whole map.
 
@@ -64,6 +83,7 @@ A path is a list of names from the top down. Names are compared exactly, and can
 | `list(path)` | Lists a category that has no figure yet. Stating or closing one lists it too, and each of those lists its ancestors. |
 | `close(path)`, `reopen(path)` | Says that all of a category's children are listed, so that it's exactly their sum, or takes that back. |
 | `remove(path)` | Unlists a category and all that's beneath it. Its parent stays closed if it was. The empty path clears the map. |
+| `rename(path, new_name)` | Gives a listed category a new name under the same parent, even a closed one, and returns whether that replaced another. It keeps its figure, its closed mark and all that's beneath it. |
 | `amount(path)` | Returns `:stated(n)`, `:deduced(n)` or `:bounded(least, greatest)`, for any path, listed or not. Only an exact figure is called stated. Each has `least()` and `greatest()`, which is none if the amount could be more than 2^63 - 1. |
 | `remainder(path)` | Returns a `Range` for any path, listed or not: the least and greatest amounts, each less the sum of the listed children's least amounts. It has no greatest if the amount has none. |
 | `unexplained(path)` | Returns the single remainder of a stated or deduced amount. It's none if the amount is only bounded. |
@@ -71,12 +91,10 @@ A path is a list of names from the top down. Names are compared exactly, and can
 
 An open category may always have children that nobody has listed. A closed one with no children holds zero, so leave a town open if it has no subdivisions.
 
-A mistyped name must be removed, and not just withdrawn. Otherwise it stays listed, and a closed parent may give it a share.
-
-A call's average time depends on the length of its path and not on the size of the map, except that `children` sorts the names, `remove` frees what it removes, and `remainder` and `unexplained` may visit each child of a closed category that has ranges beneath it. A million towns can be listed, read and stated in about a second.
+A call's average time depends on the length of its path and not on the size of the map, except that `children` sorts the names, `remove` frees what it removes, `rename` frees what it replaces, and `remainder` and `unexplained` may visit each child of a closed category that has ranges beneath it. A million towns can be listed, read and stated in about a second.
 
 ## Refusals
-The three ways to state a figure, `list`, `close` and `remove` can fail with a `Refusal`, which has the path of the `category` whose rule would be broken, and a `reason`. That category may be above the one that you edited. If several figures would be broken, it's the deepest.
+The three ways to state a figure, `list`, `close`, `remove` and `rename` can fail with a `Refusal`, which has the path of the `category` whose rule would be broken, and a `reason`. That category may be above the one that you edited. If several figures would be broken, it's the deepest.
 
 | Reason | Meaning |
 |-|-|
@@ -88,6 +106,8 @@ The three ways to state a figure, `list`, `close` and `remove` can fail with a `
 | `:exceeded(n)` | The least that can lie beneath it would be n above its figure's greatest. |
 | `:short(n)` | It would be closed, and the most that can lie beneath it would be n below its figure's least. |
 | `:too_large` | The whole map's least amount would be more than an Int holds, which is 2^63 - 1. |
+| `:not_listed` | The path to be renamed isn't listed. |
+| `:no_name` | The whole map has no name, so it can't be renamed. |
 
 A refusal prints as one line, such as `Wales > "Age > 65": an amount can't be negative`. A name is only quoted if it could be misread.
 
@@ -98,7 +118,7 @@ These hold for any paths and figures, after any edits.
 
 **Answers**
 - The amounts beneath a category never exceed its figure's greatest, and there's always a way to give every category an amount that agrees with all the figures and closed marks.
-- The bounds are exact. No such way has an amount outside them, and every amount within them, up to 2^63 - 1, occurs in one. There's no greatest just when 2^63 occurs too. So an answer rests only on what the map holds now, and never on a figure that was withdrawn, widened, corrected or removed.
+- The bounds are exact. No such way has an amount outside them, and every amount within them, up to 2^63 - 1, occurs in one. There's no greatest just when 2^63 occurs too. So an answer rests only on what the map holds now, and never on a figure that was withdrawn, widened, corrected, removed or replaced.
 - An amount is called stated just when it has an exact figure, and otherwise deduced just when its bounds meet.
 - A remainder's bounds are the category's, each less its listed children's least amounts. There's a single remainder unless the amount is only bounded.
 - `figure` and `withdraw` return the figure that was stated, with its own ends.
@@ -110,20 +130,23 @@ These hold for any paths and figures, after any edits.
 - Stating, `withdraw`, `close` and `reopen` set or clear the figure or the closed mark that they name, and change no other. `list` changes none.
 - Stating, `list` and `close` list their path and its ancestors, and nothing else. They unlist nothing, and `withdraw` and `reopen` don't change what's listed.
 - `remove` leaves no figure, closed mark or listed category at its path or beneath it, except that the empty path stays listed. It changes none anywhere else.
+- After `rename`, the new path and those beneath it have just the figures, closed marks and listed categories that the old ones had, so nothing is left of a category that was replaced. Nothing is left under the old name, and none of those changes anywhere else. Renaming to the same name changes nothing.
+- `rename` returns true just when the parent listed another category under the new name. Otherwise each amount, label and remainder at or beneath the old name is found under the new one, and those under neither name stay as they were.
 
 **Refusals**
 - A figure that's negative or makes no sense is refused for the first such reason in the table, with its own category named.
 - Any other figure, `list`, `close` and `remove` are accepted just when they leave the figures possible, add no child to a closed category and keep the whole map's least amount within an Int. That includes corrections.
 - So a figure can always be stated again or widened, one that allows a possible amount is never exceeded or short, `list` is only refused as `:closed_to`, and `remove` only under a closed parent.
+- `rename` is refused as `:no_name` for the whole map, and as `:not_listed` for a path that isn't listed, with that path named. Any other is accepted unless it would replace a category that `remove` would refuse to take, which needs a closed parent.
 - A refused edit changes nothing.
 - A refusal's category and reason are true. For `:exceeded(n)` and `:short(n)`, everything beneath that category would be possible, and the nearest that it could come to the figure is n away. `:too_large` is only given for figures that are otherwise possible.
 
-No call panics or runs forever, so no sum overflows and no index is out of range. Even so, Stet won't yet release a program that adds the package and calls it under `must not panic`. There, write `must only panic explicitly`, and put `claim never panics` on your function. The prover may not manage that claim on a function that calls `remove`, so leave it off there.
+No call panics or runs forever, so no sum overflows and no index is out of range. Even so, Stet won't yet release a program that adds the package and calls it under `must not panic`. There, write `must only panic explicitly`, and put `claim never panics` on your function. The prover may not manage that claim on a function that calls `remove` or `rename`, so leave it off there.
 
 **Where the proofs stop.** They rest on two definitions, which use none of the sums that the code keeps: world.stet says what it means to agree with the figures, and proposal.stet says when an edit is possible and a refusal is true. Both use `Range.has` for an amount that's within a figure. They assume that memory doesn't run out, and take the claims of Stet's standard library as given. They say nothing of speed or of printed text. No rule is left to a check at run time.
 
 ## What's only tested
-- That those definitions say what was meant. tests/model.tests compares every answer, remainder and refusal with a separate model that tries every amount, on small trees of many shapes and depths, with exact figures and ranges up to the limit of an Int.
+- That those definitions say what was meant. tests/model.tests compares every answer, remainder and refusal with a separate model that tries every amount, on small trees of many shapes and depths, with exact figures and ranges up to the limit of an Int. The model renames by moving each path, which checks that names don't bear on what's possible.
 - How answers, ranges and refusals are printed, by examples. tests/printing.tests also reads generated names back from refusals.
 - That the code on this page works in a program that adds the package. test/readme.sh runs it, and slow/importer.sh proves one that forbids panics.
 - That a call's time doesn't grow with the map. test/cost.stet times each call on a hundred towns and on a hundred thousand, with exact figures and with ranges.

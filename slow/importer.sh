@@ -12,7 +12,8 @@ stet add "$package" local/totals > /dev/null
 
 printf 'import local/totals { Totals }\n\nmust only panic explicitly\n' > src/main.stet
 
-# Each call gets a function, so that a failure names it. README.md says why `remove` is left out.
+# Each call gets a function, so that a failure names it. README.md says why `remove` and `rename`
+# are left out.
 count=0
 while read -r call; do
   count=$((count + 1))
