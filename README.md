@@ -114,13 +114,14 @@ A refusal prints as one line, such as `Wales > "Age > 65": an amount can't be ne
 Each edit has to leave the figures possible. To correct several that hold each other in place, such as a closed total and its parts, withdraw them and then state the new ones.
 
 ## What's proved
-These hold for any paths and figures, after any edits.
+These hold for any paths and figures, after any edits. An amount is *possible* if all the other categories can be given amounts that agree with it, and with every figure and closed mark.
 
 **Answers**
-- The amounts beneath a category never exceed its figure's greatest, and there's always a way to give every category an amount that agrees with all the figures and closed marks.
-- The bounds are exact. No such way has an amount outside them, and every amount within them, up to 2^63 - 1, occurs in one. There's no greatest just when 2^63 occurs too. So an answer rests only on what the map holds now, and never on a figure that was withdrawn, widened, corrected, removed or replaced.
+- The figures never contradict each other: every path has a possible amount, and the amounts beneath a category never exceed its figure's greatest.
+- The bounds are exact. No amount outside them is possible, and every amount within them is, up to 2^63 - 1. The greatest is none just when an amount of 2^63 is possible too.
+- An answer rests only on what the map holds now, and never on a figure that was withdrawn, widened, corrected, removed or replaced.
 - An amount is called stated just when it has an exact figure, and otherwise deduced just when its bounds meet.
-- A remainder's bounds are the category's, each less its listed children's least amounts. There's a single remainder unless the amount is only bounded.
+- A remainder's bounds are the category's, each less the sum of its listed children's least amounts. There's a single remainder unless the amount is only bounded. A remainder isn't always what the unlisted children hold, since a listed child may hold some of it. A total of 100 with one child of 10 to 30 has a remainder of exactly 90, though its unlisted children may hold as little as 70.
 - `figure` and `withdraw` return the figure that was stated, with its own ends.
 - `is_listed` and `is_closed` say what the edits left. `children` has each listed child once, in order, and nothing else.
 
@@ -130,24 +131,25 @@ These hold for any paths and figures, after any edits.
 - Stating, `withdraw`, `close` and `reopen` set or clear the figure or the closed mark that they name, and change no other. `list` changes none.
 - Stating, `list` and `close` list their path and its ancestors, and nothing else. They unlist nothing, and `withdraw` and `reopen` don't change what's listed.
 - `remove` leaves no figure, closed mark or listed category at its path or beneath it, except that the empty path stays listed. It changes none anywhere else.
-- After `rename`, the new path and those beneath it have just the figures, closed marks and listed categories that the old ones had, so nothing is left of a category that was replaced. Nothing is left under the old name, and none of those changes anywhere else. Renaming to the same name changes nothing.
-- `rename` returns true just when the parent listed another category under the new name. Otherwise each amount, label and remainder at or beneath the old name is found under the new one, and those under neither name stay as they were.
+- `rename` moves a category to its new name with its figure, its closed mark and all that's beneath it. Nothing is left under the old name, or of a category that was replaced. No other figure, closed mark or listing changes, and renaming to the same name changes nothing.
+- `rename` returns true just when it replaced another category. If it replaced none, the renamed category and its descendants keep their amounts, labels and remainders, and so does every path that's under neither name.
 
 **Refusals**
 - A figure that's negative or makes no sense is refused for the first such reason in the table, with its own category named.
 - Any other figure, `list`, `close` and `remove` are accepted just when they leave the figures possible, add no child to a closed category and keep the whole map's least amount within an Int. That includes corrections.
-- So a figure can always be stated again or widened, one that allows a possible amount is never exceeded or short, `list` is only refused as `:closed_to`, and `remove` only under a closed parent.
-- `rename` is refused as `:no_name` for the whole map, and as `:not_listed` for a path that isn't listed, with that path named. Any other is accepted unless it would replace a category that `remove` would refuse to take, which needs a closed parent.
+- A figure can always be stated again or widened. One that includes a possible amount is never refused as `:exceeded` or `:short`.
+- `list` is only refused as `:closed_to`, and `remove` is only refused under a closed parent.
+- `rename` is refused as `:no_name` for the whole map, and as `:not_listed` for a path that isn't listed, with that path named. Any other rename is accepted, unless it would replace a category that `remove` would refuse to take. That only happens under a closed parent.
 - A refused edit changes nothing.
-- A refusal's category and reason are true. For `:exceeded(n)` and `:short(n)`, everything beneath that category would be possible, and the nearest that it could come to the figure is n away. `:too_large` is only given for figures that are otherwise possible.
+- A refusal's category and reason are true. `:exceeded(n)` and `:short(n)` name the deepest figure that would be broken, and the amounts beneath it would miss it by n at best. `:too_large` is only given for figures that are otherwise possible.
 
-No call panics or runs forever, so no sum overflows and no index is out of range. Even so, Stet won't yet release a program that adds the package and calls it under `must not panic`. There, write `must only panic explicitly`, and put `claim never panics` on your function. The prover may not manage that claim on a function that calls `remove` or `rename`, so leave it off there.
+No call panics or runs forever, so no sum overflows and no index is out of range. Even so, Stet won't yet release a program that adds the package and calls it under `must not panic`. There, write `must only panic explicitly`, and put `claim never panics` on your function. That claim can't yet be proved on a function that calls `remove` or `rename`, so leave it off there.
 
 **Where the proofs stop.** They rest on two definitions, which use none of the sums that the code keeps: world.stet says what it means to agree with the figures, and proposal.stet says when an edit is possible and a refusal is true. Both use `Range.has` for an amount that's within a figure. They assume that memory doesn't run out, and take the claims of Stet's standard library as given. They say nothing of speed or of printed text. No rule is left to a check at run time.
 
 ## What's only tested
 - That those definitions say what was meant. tests/model.tests compares every answer, remainder and refusal with a separate model that tries every amount, on small trees of many shapes and depths, with exact figures and ranges up to the limit of an Int. The model renames by moving each path, which checks that names don't bear on what's possible.
 - How answers, ranges and refusals are printed, by examples. tests/printing.tests also reads generated names back from refusals.
-- That the code on this page works in a program that adds the package. test/readme.sh runs it, and slow/importer.sh proves one that forbids panics.
-- That a call's time doesn't grow with the map. test/cost.stet times each call on a hundred towns and on a hundred thousand, with exact figures and with ranges.
+- That the code on this page works in a program that adds the package. test/readme.sh runs it, and slow/importer.sh proves one that forbids panics and makes every call but `remove` and `rename`.
+- That a call's time doesn't grow with the map, apart from the exceptions under Calls. test/cost.stet times the calls on a hundred towns and on a hundred thousand, with exact figures and with ranges.
 - That a path can be of any depth. test/large.stet runs a million categories, side by side and nested.
