@@ -1,7 +1,7 @@
 # Notes
 
 ## Open questions
-- Should a rename be refused if a closed total needs the category that it would replace? The ticket says that renaming works under a closed parent and replaces a listed name, and gives no exception. But take a closed total of 100, with Bath as 60 and Bth as 40. Renaming Bth to Bath would leave 40 to make up the 100, which breaks rules 1 and 2. So it's refused as `:short(60)`, just as removing Bath is. Reopening the total, or withdrawing its figure, lets it through.
+None.
 
 ## Rules that must always hold
 1. The amounts beneath a category never exceed its figure's greatest, and those beneath a closed category can always reach its least.
@@ -12,7 +12,7 @@
 6. The bounds of a category's remainder are its least and greatest amounts, each less the sum of its listed children's least amounts. It has a single remainder just when its amount is stated or deduced.
 7. Apart from `rename`, an edit lists nothing but its path and that path's ancestors, and only `remove` unlists. It takes all that's at or beneath its path and nothing else.
 8. No call's time grows with the map, except that `children` sorts, `remove` frees, `rename` frees what it replaces, and a remainder may visit each child of a closed category that has ranges beneath it.
-9. A renamed category keeps its parent, its figure, its closed mark and all that's beneath it, and nothing is left under its old name. If the parent listed the new name, that category goes with all that's beneath it, and no answer still rests on it. No other figure, closed mark or listing changes.
+9. A renamed category keeps its parent, its figure, its closed mark and all that's beneath it, and nothing is left under its old name. If the parent listed the new name, that category goes with all that's beneath it, and no answer still rests on it. If a closed total needs that category, the rename is refused and changes nothing. No other figure, closed mark or listing changes.
 10. Renaming to a name that the parent doesn't list changes no amount, label or remainder. Those of the category and its descendants are just found under the new name.
 
 ## Other rules
