@@ -71,7 +71,7 @@ fn main() {
 If the parent already lists the new name, that category goes, with its figure, its closed mark and all that's beneath it. Nothing is merged. If a closed total couldn't be reached without it, the rename is refused as `:short`, so reopen that total or withdraw its figure first.
 
 ## Calls
-A path is a list of names from the top down. Names are compared exactly, and can hold any text. To read one from a line, write `line.split('/').filter(name => not name.is_empty()).map(name => copy name)`. The filter matters, since "" is a name like any other, and only `[]` is the whole map.
+A path is a list of names from the top down. Names are compared exactly, and can hold any text. To read one from a line, write `totals.parse_path(line)`.
 
 | Call | What it does |
 |-|-|

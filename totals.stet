@@ -431,6 +431,16 @@ pub fn Totals.is_closed(self, path: [Text]) -> Bool {
   @root.find(path)?.tally.is_closed else false
 }
 
+// Reads a path from a line, such as "Wales/Cardiff". It's split at each slash, and nothing is
+// trimmed.
+pub fn parse_path(line: Str) -> List<Text> {
+  // The path is all that the line says, so it's never an ancestor of the category that was meant.
+  claim result.join("/") == line
+  claim result.size > 0 and every name in result { name.size > 0 and not name.has('/') }
+
+  line.split('/').filter(name => not name.is_empty()).map(name => copy name)
+}
+
 // The claims above are written in these terms.
 
 // The figure that's stated at a path.
