@@ -14,6 +14,7 @@ None.
 8. No call's time grows with the map, except that `children` sorts, `remove` frees, `rename` frees what it replaces, and a remainder may visit each child of a closed category that has ranges beneath it.
 9. A renamed category keeps its parent, its figure, its closed mark and all that's beneath it, and nothing is left under its old name. If the parent listed the new name, that category goes with all that's beneath it, and no answer still rests on it. If a closed total needs that category, the rename is refused and changes nothing. No other figure, closed mark or listing changes.
 10. Renaming to a name that the parent doesn't list changes no amount, label or remainder. Those of the category and its descendants are just found under the new name.
+11. A line with a missing name is never taken for a category or the whole map.
 
 ## Other rules
 - If an edit could be refused for several reasons, it gets the first of these: `:negative`, `:least_above_greatest` or `:unit_below_one`, `:not_a_multiple`, `:closed_to`, `:exceeded` or `:short`, and `:too_large`.

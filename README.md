@@ -70,8 +70,35 @@ fn main() {
 ```
 If the parent already lists the new name, that category goes, with its figure, its closed mark and all that's beneath it. Nothing is merged. If a closed total couldn't be reached without it, the rename is refused as `:short`, so reopen that total or withdraw its figure first.
 
+## Reading paths
+A path may be written as `South/Bath`. To read one from a line, write `totals.parse_path(line)`. It splits the line at each slash, and trims nothing. If any of its names is empty, as in `North/` or an empty line, it fails with a `MissingName`, which has the `line`.
+
+```stet
+import local/totals { Totals }
+
+fn main() {
+  var hives = Totals.new()
+  hives.state([], 1000)
+  hives.state(totals.parse_path("North"), 400)
+  hives.state(totals.parse_path("South/Bath"), 150)
+
+  for line in "South/Bath\n\n".lines() {
+    path = totals.parse_path(line) catch missing {
+      Console.print("{missing}")  // the line "" has a missing name
+      continue
+    }
+
+    hives.remove(path)
+  }
+
+  Console.print("{hives.is_listed(["South", "Bath"])}")  // false
+  Console.print("{hives.remainder([])}")  // 600
+}
+```
+This has two limits: no line means the whole map, and no name in a line can hold a slash. Give such a path directly, as `[]` or `["North", "Ayr/Troon"]`.
+
 ## Calls
-A path is a list of names from the top down. Names are compared exactly, and can hold any text. To read one from a line, write `totals.parse_path(line)`.
+A path is a list of names from the top down. Names are compared exactly, and can hold any text. Only `[]` is the whole map, and "" is a name like any other.
 
 | Call | What it does |
 |-|-|
@@ -133,6 +160,9 @@ These hold for any paths and figures, after any edits. An amount is *possible* i
 - `remove` leaves no figure, closed mark or listed category at its path or beneath it, except that the empty path stays listed. It changes none anywhere else.
 - `rename` moves a category to its new name with its figure, its closed mark and all that's beneath it. Nothing is left under the old name, or of a category that was replaced. No other figure, closed mark or listing changes, and renaming to the same name changes nothing.
 - `rename` returns true just when it replaced another category. If it replaced none, the renamed category and its descendants keep their amounts, labels and remainders, and so does every path that's under neither name.
+
+**Reading paths**
+- `parse_path` fails just when a line is empty or has an empty name. Otherwise its path has one name or more, none of which is empty or holds a slash, and joining them with slashes gives the line back.
 
 **Refusals**
 - A figure that's negative or makes no sense is refused for the first such reason in the table, with its own category named.

@@ -55,6 +55,13 @@ Refusal is Shown {
   }
 }
 
+// A line that isn't a path, since one of its names is empty.
+pub data MissingName { line: Text }
+
+MissingName is Shown {
+  fn text(self) -> Text { "the line {json.quote(@line)} has a missing name" }
+}
+
 const whole_map = "the whole map"
 
 // Puts a name in quotes if it could be missed, or be taken for another part of a refusal.

@@ -23,6 +23,7 @@ pub type Amount = range.Amount
 pub type Range = range.Range
 
 pub type Answer = answer.Answer
+pub type MissingName = refusal.MissingName
 pub type Reason = refusal.Reason
 pub type Refusal = refusal.Refusal
 
@@ -432,13 +433,20 @@ pub fn Totals.is_closed(self, path: [Text]) -> Bool {
 }
 
 // Reads a path from a line, such as "Wales/Cardiff". It's split at each slash, and nothing is
-// trimmed.
-pub fn parse_path(line: Str) -> List<Text> {
-  // The path is all that the line says, so it's never an ancestor of the category that was meant.
-  claim result.join("/") == line
-  claim result.size > 0 and every name in result { name.size > 0 and not name.has('/') }
+// trimmed. It fails if any name is empty, so no line means the whole map.
+pub fn parse_path(line: Str) -> List<Text> fails MissingName {
+  claim fails == line.bytes.parts('/').any(name => name.size == 0)
 
-  line.split('/').filter(name => not name.is_empty()).map(name => copy name)
+  // The path is all that the line says, so it's never an ancestor of the category that was meant.
+  claim if succeeds { result.join("/") == line }
+  claim if succeeds {
+    result.size > 0 and every name in result { name.size > 0 and not name.has('/') }
+  }
+
+  path = line.split('/').map(name => copy name)
+  proof parts_rejoin(line.bytes, path.map(name => name.bytes), "/")
+  if path.has("") { fail MissingName { line } }
+  path
 }
 
 // The claims above are written in these terms.
