@@ -1,7 +1,7 @@
 // Reads printed refusals back as a person would, whatever their names hold.
 
 import json
-import totals { Refusal }
+import totals { Refusal, Totals }
 
 // Names are mostly built from the pieces that a refusal is printed with.
 const pieces: List<Text> = ["a", " ", ">", ":", "\"", "\\", "\n", "the whole map"]
@@ -60,4 +60,34 @@ test "a refusal is one line, from which its names can be read back" (
   expect path == category
   rest = reason.strip_prefix("it's closed, and doesn't list ") else panic("the reason is {reason}")
   expect read_name(rest) == (child.spelling(), "")
+}
+
+test "a name that only looks like a listed one is shown with what it hides" {
+  (name, shown) = each(
+    ("Bath\u{200e}", `"Bath\u200e"`),
+    ("Ba\u{ad}th", `"Ba\u00adth"`),
+    ("Old\u{a0}Bath", `"Old\u00a0Bath"`),
+    ("Ba\u{85}\u{2028}\u{2029}th", `"Ba\u0085\u2028\u2029th"`),
+    ("Bath\u{fe0f}", `"Bath\ufe0f"`),
+    ("Bath\u{e0001}", `"Bath\udb40\udc01"`),
+  )
+
+  var totals = Totals.new()
+  for town in ["Bath", "Old Bath"] { totals.list([town]) }
+  totals.close([])
+  expect totals.state([name], 1) fails refusal
+    and refusal.reason == :closed_to(name)
+    and "{refusal}" == "the whole map: it's closed, and doesn't list {shown}"
+}
+
+test "a category's hidden characters are escaped, and its visible ones aren't" {
+  (region, town, shown) = each(
+    ("Old Town", "Zü\u{200b}rich", `Old Town > "Zü\u200brich"`),
+    ("Zürich", "東京", "Zürich > 東京"),
+    ("Old Town", "Ba\tth", `Old Town > "Ba\tth"`),
+  )
+
+  var totals = Totals.new()
+  expect totals.state([region, town], -1) fails refusal
+    and "{refusal}" == "{shown}: an amount can't be negative"
 }
