@@ -1,12 +1,25 @@
 // Reads printed refusals back as a person would, whatever their names hold.
 
 import json
-import totals { Refusal, Totals }
+import totals { MissingName, Refusal, Totals }
+import unicode
 
-// Names are mostly built from the pieces that a refusal is printed with.
-const pieces: List<Text> = ["a", " ", ">", ":", "\"", "\\", "\n", "the whole map"]
+// Names are mostly built from the pieces that a refusal is printed with, and from hidden ones.
+const pieces: List<Text> = [
+  "a",
+  " ",
+  ">",
+  ":",
+  "\"",
+  "\\",
+  "\n",
+  "the whole map",
+  "u200e",
+  "\u{200e}",
+  "\u{e0001}",
+]
 
-type Pick = Int where 0 <= it <= 7
+type Pick = Int where 0 <= it <= 10
 type Name = built(List<Pick>) | other(Text)
 
 fn Name.spelling(self) -> Text {
@@ -14,6 +27,12 @@ fn Name.spelling(self) -> Text {
     :built(picks) => picks.map(pick => pieces[pick]).join("")
     :other(text) => text
   }
+}
+
+// This goes by each character's general category, which the package doesn't.
+fn is_hidden(char: Char) -> Bool {
+  is_graphic = char == ' ' or unicode.category(char).label[0] is 'L' | 'M' | 'N' | 'P' | 'S'
+  unicode.is_default_ignorable(char) or not is_graphic
 }
 
 const separators = ascii_set(">:")
@@ -48,18 +67,42 @@ fn read_category(text: Str) -> (List<Text>, Str) {
   }
 }
 
-test "a refusal is one line, from which its names can be read back" (
-  names: List<Name>,
-  child: Name,
-) {
-  category = names.map(name => name.spelling())
-  line = "{Refusal { category, reason: :closed_to(child.spelling()) }}"
-  expect line.lines() == [line]
+fn check_reads_back(category: [Text], child: Text) {
+  line = "{Refusal { category, reason: :closed_to(child) }}"
+  expect line.lines() == [line] and not line.chars.any(is_hidden)
 
   (path, reason) = read_category(line)
   expect path == category
   rest = reason.strip_prefix("it's closed, and doesn't list ") else panic("the reason is {reason}")
-  expect read_name(rest) == (child.spelling(), "")
+  expect read_name(rest) == (child, "")
+}
+
+test "a refusal is one line with nothing hidden, from which its names can be read back" (
+  names: List<Name>,
+  child: Name,
+) {
+  check_reads_back(names.map(name => name.spelling()), child.spelling())
+}
+
+test "every hidden character is escaped, and any other is left as it is" {
+  plane = each(0..17)
+  for code in plane * 0x10000..(plane + 1) * 0x10000 {
+    char = Char.of(u32(code)) else continue
+    name = "a{char}b"
+    if is_hidden(char) or char is '>' | ':' | '"' {
+      check_reads_back([name], "{char}")
+    } else {
+      expect "{Refusal { category: [name], reason: :not_listed }}" == "{name}: it isn't listed"
+    }
+  }
+}
+
+test "a line with a missing name is printed with nothing hidden, and can be read back" (
+  line: Name,
+) {
+  printed = "{MissingName { line: line.spelling() }}"
+  expect not printed.chars.any(is_hidden)
+  expect read_name(printed.trim_prefix("the line ")) == (line.spelling(), "has a missing name")
 }
 
 test "a name that only looks like a listed one is shown with what it hides" {
