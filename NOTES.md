@@ -15,11 +15,14 @@ None.
 9. A renamed category keeps its parent, its figure, its closed mark and all that's beneath it, and nothing is left under its old name. If the parent listed the new name, that category goes with all that's beneath it, and no answer still rests on it. If a closed total needs that category, the rename is refused and changes nothing. No other figure, closed mark or listing changes.
 10. Renaming to a name that the parent doesn't list changes no amount, label or remainder. Those of the category and its descendants are just found under the new name.
 11. A line with a missing name is never taken for a category or the whole map.
+12. A printed refusal is one line with no hidden character, and each name can be read back from it exactly.
 
 ## Other rules
 - If an edit could be refused for several reasons, it gets the first of these: `:negative`, `:least_above_greatest` or `:unit_below_one`, `:not_a_multiple`, `:closed_to`, `:exceeded` or `:short`, and `:too_large`.
 - A negative unit is refused as `:unit_below_one`, and not as `:negative`.
 - A rounded figure is kept only as its range. If that holds one amount, as 0 to the nearest 2 does, it's an exact figure.
 - A `:too_large` refusal names the whole map.
-- A printed refusal quotes a name, as JSON does, if it's empty, has a blank character at either end, holds `>`, `:`, `"` or a control character, or is "the whole map".
+- A printed refusal quotes a name, as JSON does, if it's empty, has a space at either end, holds `>`, `:`, `"` or a hidden character, or is "the whole map". A hidden character gets JSON's short escape if it has one, such as `\t`, and otherwise `\u` escapes with lowercase digits.
+- What's hidden goes by the Unicode version of Stet's library, so a character that's unassigned there is hidden.
+- A line of nothing but spaces is a path of one name, since nothing is trimmed.
 - Removing a category that isn't listed succeeds, and does nothing.

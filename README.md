@@ -136,7 +136,9 @@ The three ways to state a figure, `list`, `close`, `remove` and `rename` can fai
 | `:not_listed` | The path to be renamed isn't listed. |
 | `:no_name` | The whole map has no name, so it can't be renamed. |
 
-A refusal prints as one line, such as `Wales > "Age > 65": an amount can't be negative`. A name is only quoted if it could be misread.
+A refusal prints as one line, such as `Wales > "Age > 65": an amount can't be negative`. A name is only quoted if it could be misread, and is then a JSON string.
+
+A character is *hidden* if Unicode calls it default ignorable, or if it isn't a letter, mark, number, punctuation, symbol or the plain space. Each is printed as an escape, so a pasted Bath that ends in a direction mark shows as `"Bath\u200e"`. Visible letters that look alike, such as a Latin and a Cyrillic a, aren't told apart in print, though they make different names.
 
 Each edit has to leave the figures possible. To correct several that hold each other in place, such as a closed total and its parts, withdraw them and then state the new ones.
 
@@ -179,7 +181,7 @@ No call panics or runs forever, so no sum overflows and no index is out of range
 
 ## What's only tested
 - That those definitions say what was meant. tests/model.tests compares every answer, remainder and refusal with a separate model that tries every amount, on small trees of many shapes and depths, with exact figures and ranges up to the limit of an Int. The model renames by moving each path, which checks that names don't bear on what's possible.
-- How answers, ranges and refusals are printed, by examples. tests/printing.tests also reads generated names back from refusals.
+- How answers, ranges and refusals are printed, by examples. tests/printing.tests also reads generated names back from refusals, and checks for every character of Unicode that it's escaped just when it should be.
 - That the code on this page works in a program that adds the package. test/readme.sh runs it, and slow/importer.sh proves one that forbids panics and makes every call but `remove` and `rename`.
 - That a call's time doesn't grow with the map, apart from the exceptions under Calls. test/cost.stet times the calls on a hundred towns and on a hundred thousand, with exact figures and with ranges.
 - That a path can be of any depth. test/large.stet runs a million categories, side by side and nested.

@@ -1,6 +1,7 @@
 // Decides whether an edit leaves the figures possible, and if not, says where and why.
 
 import json
+import unicode
 import ./category { Category, Change, blank }
 import ./proposal {
   Proposal, acceptable_fits, beneath_is_bounded, level_is_right, tally_after_is_right,
@@ -59,7 +60,7 @@ Refusal is Shown {
 pub data MissingName { line: Text }
 
 MissingName is Shown {
-  fn text(self) -> Text { "the line {json.quote(@line)} has a missing name" }
+  fn text(self) -> Text { "the line {quoted(@line)} has a missing name" }
 }
 
 const whole_map = "the whole map"
@@ -67,14 +68,31 @@ const whole_map = "the whole map"
 // Puts a name in quotes if it could be missed, or be taken for another part of a refusal.
 fn printed(name: Text) -> Text {
   is_plain = name != whole_map
-    and is_visible(name.chars.first())
-    and is_visible(name.chars.last())
-    and not name.has_controls()
-    and not name.bytes.any(byte => byte is '>' | ':' | '"')
-  if is_plain { name } else { json.quote(name) }
+    and not name.is_empty()
+    and not name.starts_with(" ")
+    and not name.ends_with(" ")
+    and not name.chars.any(char => char is '>' | ':' | '"' or is_hidden(char))
+  if is_plain { name } else { quoted(name) }
 }
 
-fn is_visible(end: Char?) -> Bool { end is some(char) and not "{char}".is_blank() }
+// Returns a JSON string that has no hidden character. JSON itself only has to escape a few of them.
+fn quoted(text: Str) -> Text {
+  var escaped = ""
+  for char in json.quote(text).chars {
+    if is_hidden(char) {
+      for unit in "{char}".to_utf16() { escaped.add("\\u{Int(unit).hex(4)}") }
+    } else {
+      escaped.push_char(char)
+    }
+  }
+
+  escaped
+}
+
+// Whether a reader could miss the character, or take it for a plain space or the end of the line.
+fn is_hidden(char: Char) -> Bool {
+  unicode.is_default_ignorable(char) or not unicode.is_printable(char)
+}
 
 // Fails unless a change at a path below this root would leave the figures possible. It works from
 // the bottom up, so the first impossible category that it meets is the deepest.

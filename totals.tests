@@ -87,9 +87,13 @@ test "a printed refusal can't be taken for one about another category" {
     == `Mid Wales: it's closed, and doesn't list "Powys "`
 
   // A spreadsheet may leave a byte order mark or a no-break space at one end of a name.
-  name = each("\u{feff}", "\u{feff}Powys", "Powys\u{a0}")
+  (name, shown) = each(
+    ("\u{feff}", `"\ufeff"`),
+    ("\u{feff}Powys", `"\ufeffPowys"`),
+    ("Powys\u{a0}", `"Powys\u00a0"`),
+  )
   expect "{Refusal { category: [name], reason: :negative }}"
-    == "\"{name}\": an amount can't be negative"
+    == "{shown}: an amount can't be negative"
 }
 
 // A closed total of 100, of which the north has 30 and the south hasn't reported.
