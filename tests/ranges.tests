@@ -145,3 +145,24 @@ test "a child with no figure explains what a suppressed sibling can't hold" {
   totals.close([])
   expect totals.unexplained([]) == 3 and totals.remainder([]) == Range.exactly(3)
 }
+
+test "a remainder follows ranges of several widths through each kind of edit" {
+  var totals = Totals.new()
+  totals.state([], 100)
+  totals.state_range(["A"], 10, 50)
+  totals.state_range(["B"], 20, 40)
+  totals.state_range(["C"], 25, 34)
+  totals.close([])
+  expect totals.unexplained([]) == 29
+
+  totals.state_range(["A"], 30, 45)
+  expect totals.unexplained([]) == 24
+  totals.withdraw(["C"])
+  expect totals.unexplained([]) == 35
+
+  totals.state_range(["C", "X"], 20, 30)
+  totals.close(["C"])
+  expect totals.unexplained([]) == 25
+  totals.rename(["C"], "D")
+  expect totals.unexplained([]) == 25
+}
