@@ -12,8 +12,15 @@ type Calls =
   | ranges
   | closed_remainder
   | rename
+  | watch
 
-type Figures = exact | ranged
+type Figures =
+  | exact
+  | ranged
+  | several_widths
+  | all_widths_differ
+  // They did, but have been corrected since, and each town has been renamed.
+  | all_widths_differed
 
 const region: List<Text> = ["region"]
 
@@ -21,7 +28,22 @@ fn map_of(towns: Int, figures: Figures) -> Totals {
   var totals = Totals.new()
   totals.state([], 1_000_000)
   for town in 0..towns {
-    totals.state_range(["region", "town {town}"], 1, if figures is :exact { 1 } else { 4 })
+    width = match figures {
+      :exact => 0
+      :ranged => 3
+      :several_widths => town % 5
+      :all_widths_differ | :all_widths_differed => town
+    }
+
+    totals.state_range(["region", "town {town}"], 1, 1 + width)
+  }
+
+  if figures is :all_widths_differed {
+    for town in 0..towns {
+      totals.rename(["region", "town {town}"], "twon")
+      totals.state_range(["region", "twon"], 1, 1 + town % 5)
+      totals.rename(["region", "twon"], "town {town}")
+    }
   }
 
   totals
@@ -95,6 +117,22 @@ fn make(edit totals: Totals, calls: Calls) -> Bool {
         and totals.rename(["regoin", "twon 0"], "town 0")
         and not totals.rename(["regoin"], "region")
     }
+    :watch => {
+      totals.close(region)
+      for town in ["town 0", "town 1"] { totals.state_range(["region", town], 1, 9) }
+
+      // Every town is held within 1 of its greatest, and then one of them has no greatest.
+      most = totals.amount(region).greatest() else return false
+      totals.state(region, most - 1)
+      is_held = totals.unexplained(region) is some(rest) and 0 < rest < most
+      totals.withdraw(["region", "town 0"])
+      is_right = is_held and totals.remainder(region).least >= 8
+
+      totals.withdraw(region)
+      for town in ["town 0", "town 1"] { totals.state(["region", town], 1) }
+      totals.reopen(region)
+      is_right
+    }
   }
 }
 
@@ -119,7 +157,10 @@ fn main() -> u8 {
     var small = map_of(100, figures), large = map_of(100_000, figures)
     for calls in Calls.all {
       // This is the one cost that may grow.
-      if calls is :closed_remainder and figures is :ranged { continue }
+      if calls is :watch and figures is :all_widths_differ { continue }
+
+      // Its answers are those of exact towns.
+      if calls is :closed_remainder and figures is not :exact { continue }
 
       limit = time_of(edit small, calls) * 10 + 200us
       time = time_of(edit large, calls)
