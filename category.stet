@@ -135,6 +135,9 @@ pub fn Category.tally_after(self, change: Change) -> Tally {
   }
 }
 
+// A category whose child has been moved out, and where that child belongs.
+type Detached { parent: Category, position: Int }
+
 // Makes a change at a path below this root. The caller has checked that it fits.
 pub fn Category.apply(edit self, path: [Text], change: Change) {
   proved require Proposal { root: self, path, change }.fits()
@@ -145,7 +148,7 @@ pub fn Category.apply(edit self, path: [Text], change: Change) {
 
   spec root = self
   spec proposal = Proposal { root, path, change }
-  var ancestors = List<Category>(), current = replace(edit self, Category {})
+  var ancestors = List<Detached>(), current = replace(edit self, Category {})
   ancestors.reserve(path.size)
   for depth, name in path {
     invariant identical(current, root.at(path, depth)) and ancestors.size == depth
@@ -153,8 +156,8 @@ pub fn Category.apply(edit self, path: [Text], change: Change) {
       is_detached(root.at(path, level), ancestors[level], path[level])
     }
 
-    child = current.detach(name)
-    ancestors.push(replace(edit current, child))
+    (child, position) = current.detach(name)
+    ancestors.push(Detached { parent: replace(edit current, child), position })
   }
 
   proof tally_after_is_right(proposal)
@@ -179,9 +182,10 @@ pub fn Category.apply(edit self, path: [Text], change: Change) {
     proof level_is_right(proposal, depth)
     proof level_fits(proposal, depth)
     prove is_detached(root.at(path, depth), ancestors[depth], name)
-    parent = ancestors.pop() else panic("each name on the path pushed an ancestor")
+    Detached { parent, position } =
+      ancestors.pop() else panic("each name on the path pushed an ancestor")
     child = replace(edit current, parent)
-    current.attach(name, child)
+    current.attach(position, child)
     prove path[depth..][1..] == path[depth + 1..]
   }
 
@@ -198,28 +202,30 @@ fn Category.swap_names(edit self, first: Str, second: Str) {
   if take was_second is some(child) { @children[first] = child }
 }
 
-// Moves a child out, and leaves a blank one in its place, which is loose.
-fn Category.detach(edit self, name: Str) -> Category {
-  claim identical(result, (old self).child(name))
-  claim is_detached(old self, self, name)
+// Moves a child out, and leaves a blank one in its place, which is loose. Returns its position too.
+fn Category.detach(edit self, name: Str) -> (Category, Int) {
+  claim identical(result.0, (old self).child(name))
+  claim is_detached(old self, Detached { parent: self, position: result.1 }, name)
 
   proof floors_are_within_ceilings(@children.values())
   proof siblings_add_up(self, name)
-  child = @children.put(name, Category {}) else {
+  position = @children.position(name) else {
+    @children[name] = Category {}
     @tally.capacity += no_limit
     @tally.loose_children += 1
-    return Category {}
+    return (Category {}, @children.size - 1)
   }
 
+  child = replace(edit @children.value_at(position), Category {})
   @tally.beneath -= child.tally.floor()
   @tally.capacity += no_limit - child.tally.ceiling()
   @tally.loose_children += 1 - child.tally.loose_count()
-  child
+  (child, position)
 }
 
 // Puts a child in place of the blank one that `detach` left.
-fn Category.attach(edit self, name: Str, take child: Category) {
-  proved require identical(@children.get(name), some(blank))
+fn Category.attach(edit self, position: Int, take child: Category) {
+  proved require 0 <= position < @children.size and identical(@children.value_at(position), blank)
   proved require @tally.beneath + child.tally.floor() <= Int.max_value()
   proved require @tally.beneath + child.tally.floor() <= ceiling_of(@tally.figure)
   proved require if @tally.is_closed {
@@ -227,10 +233,12 @@ fn Category.attach(edit self, name: Str, take child: Category) {
       >= max(@tally.figure?.least else 0, @tally.beneath + child.tally.floor())
   }
 
+  claim is_attached(old self, self, position, old child)
+
   @tally.beneath += child.tally.floor()
   @tally.capacity -= no_limit - child.tally.ceiling()
   @tally.loose_children -= 1 - child.tally.loose_count()
-  @children[name] = child
+  @children.value_at(position) = child
 }
 
 // The rest of this file is only for claims.
@@ -285,7 +293,8 @@ pub spec fn Category.can_list(self, path: [Text], depth: Int) -> Bool {
     and (parent.children.has(path[depth - 1]) or not parent.tally.is_closed)
 }
 
-spec fn is_detached(before: Category, after: Category, name: Str) -> Bool {
+spec fn is_detached(before: Category, detached: Detached, name: Str) -> Bool {
+  after = detached.parent
   child = before.child(name).tally
   after.tally.figure == before.tally.figure
     and after.tally.is_closed == before.tally.is_closed
@@ -298,8 +307,19 @@ spec fn is_detached(before: Category, after: Category, name: Str) -> Bool {
       == before.tally.loose_children
         + 1
         - (if before.children.has(name) { child.loose_count() } else { 0 })
+    and after.children.position(name) == detached.position
     and identical(after.children.get(name), some(blank))
     and keeps_siblings(before, after, name)
+}
+
+spec fn is_attached(before: Category, after: Category, position: Int, child: Category) -> Bool {
+  after.tally.figure == before.tally.figure
+    and after.tally.is_closed == before.tally.is_closed
+    and after.tally.beneath == before.tally.beneath + child.tally.floor()
+    and after.tally.capacity == before.tally.capacity - no_limit + child.tally.ceiling()
+    and 0 <= position < before.children.size
+    and identical(after.children.get(before.children.key_at(position)), some(child))
+    and keeps_siblings(before, after, before.children.key_at(position))
 }
 
 spec fn keeps_siblings(before: Category, after: Category, name: Str) -> Bool {

@@ -277,9 +277,8 @@ pub fn Totals.rename(edit self, path: [Text], new_name: Str) -> ignorable Bool f
   if name == new_name { return false }
 
   parent = path[..path.size - 1]
-  sibling = parent + [new_name]
-  replaces = @is_listed(sibling)
-  if replaces { @remove(sibling) }
+  replaces = @root.find(parent)?.children.has(new_name) else false
+  if replaces { @remove(parent + [new_name]) }
   @rename_child(parent, name, new_name)
   replaces
 }
