@@ -11,7 +11,7 @@ None.
 5. Withdrawing, widening or correcting a figure leaves nothing behind that rested on it, and changes no other figure. A figure reads back with its own ends, however others narrow its amount.
 6. The bounds of a category's remainder are its least and greatest amounts, each less the sum of its listed children's least amounts. It has a single remainder just when its amount is stated or deduced.
 7. Apart from `rename`, an edit lists nothing but its path and that path's ancestors, and only `remove` unlists. It takes all that's at or beneath its path and nothing else.
-8. No call's time grows with the map, except that `children` sorts, `remove` frees, `rename` frees what it replaces, and a remainder may visit each child of a closed category that has ranges beneath it.
+8. No call's average time grows with the map, except that `children` sorts, `remove` frees, `rename` frees what it replaces, and a closed category's remainder takes longer the more different widths its children's bounds have now.
 9. A renamed category keeps its parent, its figure, its closed mark and all that's beneath it, and nothing is left under its old name. If the parent listed the new name, that category goes with all that's beneath it, and no answer still rests on it. If a closed total needs that category, the rename is refused and changes nothing. No other figure, closed mark or listing changes.
 10. Renaming to a name that the parent doesn't list changes no amount, label or remainder. Those of the category and its descendants are just found under the new name.
 11. A line with a missing name is never taken for a category or the whole map.

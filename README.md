@@ -118,7 +118,9 @@ A path is a list of names from the top down. Names are compared exactly, and can
 
 An open category may always have children that nobody has listed. A closed one with no children holds zero, so leave a town open if it has no subdivisions.
 
-A call's average time depends on the length of its path and not on the size of the map, except that `children` sorts the names, `remove` frees what it removes, `rename` frees what it replaces, and `remainder` and `unexplained` may visit each child of a closed category that has ranges beneath it. A million towns can be listed, read and stated in about a second.
+A call's average time depends on the length of its path and not on the size of the map, except that `children` sorts the names, `remove` frees what it removes and `rename` frees what it replaces. A million towns can be listed, read and stated in about a second.
+
+A remainder can be watched as figures arrive, with one limit: for a closed category, `remainder` and `unexplained` take longer the more different *widths* its children have. A child's width is its greatest amount less its least, going by its own figure and what's beneath it. Towns with exact, rounded or suppressed figures have only a few widths between them, however many towns there are. With very many, more than one for every 32 children, a call may visit each child, which takes about a millisecond for 200,000.
 
 ## Refusals
 The three ways to state a figure, `list`, `close`, `remove` and `rename` can fail with a `Refusal`, which has the path of the `category` whose rule would be broken, and a `reason`. That category may be above the one that you edited. If several figures would be broken, it's the deepest.
@@ -180,8 +182,8 @@ No call panics or runs forever, so no sum overflows and no index is out of range
 **Where the proofs stop.** They rest on two definitions, which use none of the sums that the code keeps: world.stet says what it means to agree with the figures, and proposal.stet says when an edit is possible and a refusal is true. Both use `Range.has` for an amount that's within a figure. They assume that memory doesn't run out, and take the claims of Stet's standard library as given. They say nothing of speed or of printed text. No rule is left to a check at run time.
 
 ## What's only tested
-- That those definitions say what was meant. tests/model.tests compares every answer, remainder and refusal with a separate model that tries every amount, on small trees of many shapes and depths, with exact figures and ranges up to the limit of an Int. The model renames by moving each path, which checks that names don't bear on what's possible.
+- That those definitions say what was meant. tests/model.tests compares every answer, remainder and refusal with a separate model that tries every amount, on small trees of many shapes and depths, with exact figures and ranges up to the limit of an Int. The model renames by moving each path, which checks that names don't bear on what's possible. tests/wide.tests checks the remainders of tables too wide for it.
 - How answers, ranges and refusals are printed, by examples. tests/printing.tests also reads generated names back from refusals, and checks for every character of Unicode that it's escaped just when it should be.
 - That the code on this page works in a program that adds the package. test/readme.sh runs it, and slow/importer.sh proves one that forbids panics and makes every call but `remove` and `rename`.
-- That a call's time doesn't grow with the map, apart from the exceptions under Calls. test/cost.stet times the calls on a hundred towns and on a hundred thousand, with exact figures and with ranges.
+- That a call's time doesn't grow with the map, apart from the exceptions under Calls. test/cost.stet times the calls on a hundred towns and on a hundred thousand, with exact figures and with ranges of one width, several and many. test/watch.stet watches the remainder of 200,000 rounded towns.
 - That a path can be of any depth. test/large.stet runs a million categories, side by side and nested.

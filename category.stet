@@ -3,6 +3,7 @@
 
 part proofs/category, proofs/swap
 
+import ./census { Census, excess_is_bounded, excess_of }
 import ./proposal {
   Proposal, beneath_is_bounded, children_but, level_fits, level_is_right, tally_after_is_right,
 }
@@ -12,16 +13,22 @@ import ./tally { Span, Tally, ceiling_of, no_limit }
 pub type Category {
   pub readonly tally: Tally = Tally {},
   pub readonly children: Map<Text, Category> = Map(),
+  // Only a category with many children has one. It's boxed, so that the others stay small.
+  census: Box<Census>? = none,
 }
   // The tally is never out of date.
   claim @tally.beneath == @children.values().sum(child => child.tally.floor())
   claim @tally.capacity == @children.values().sum(child => child.tally.ceiling())
-  claim @tally.loose_children == @children.values().count(child => child.tally.is_loose())
+  // Nor is the census.
+  claim is_current(@census, @children.values())
   // The amounts beneath a category can always add up to one that its figure allows.
   claim @tally.is_consistent()
 
 // Stands in for any category that isn't listed, since nothing is known about one.
 pub const blank = Category {}
+
+// It counts no children, so it's true of any category.
+const empty_census = Census.new()
 
 pub data Place { category: read Category, bounds: Span }
 
@@ -99,22 +106,13 @@ pub fn Category.explained(self, least: Amount) -> i128 {
   slack = @tally.capacity - least
   if slack >= no_limit { return @tally.beneath }
 
-  // The one loose child has to hold all that its siblings leave.
-  if @tally.loose_children <= 1 { return least }
+  // A child that's wider than the slack is held above its floor by the difference.
+  proof excess_is_bounded(@children.values(), Int(slack))
+  spread = (@census?.value else empty_census).spread(@children, Int(slack))
 
-  // There are ranges beneath the category, or one of those would have applied.
-  var sum: i128 = 0
-  for i in 0..@children.size {
-    invariant sum == @children.values()[..i].sum(child => @least_of(child, least))
-
-    // An importer's `claim never panics` needs this.
-    invariant 0 <= sum <= i * no_limit
-
-    child = @children.value_at(i).tally
-    sum += max(child.floor(), child.ceiling() - slack)
-  }
-
-  sum
+  // So is the one child that may have no limit, whose room is all that the widths leave out.
+  unlimited = @tally.capacity - @tally.beneath - spread.total
+  @tally.beneath + spread.excess + max(unlimited - slack, 0)
 }
 
 // Returns the tally that a change would leave, which may be an impossible one.
@@ -129,7 +127,6 @@ pub fn Category.tally_after(self, change: Change) -> Tally {
         ..@tally,
         beneath: @tally.beneath - child.tally.floor(),
         capacity: @tally.capacity - child.tally.ceiling(),
-        loose_children: @tally.loose_children - child.tally.loose_count(),
       }
     }
   }
@@ -165,7 +162,11 @@ pub fn Category.apply(edit self, path: [Text], change: Change) {
   proof beneath_is_bounded(proposal, path.size)
   prove current.tally_after(change).is_consistent()
   current.tally = current.tally_after(change)
-  if change is :remove_child(name) { current.children.swap_remove(name) }
+  if change is :remove_child(name) {
+    unlist(edit current.children, edit current.census, name)
+    current.update_census()
+  }
+
   if change is :swap_names(first, second) { current.swap_names(first, second) }
 
   for depth, name in reverse path {
@@ -196,13 +197,14 @@ pub fn Category.apply(edit self, path: [Text], change: Change) {
 fn Category.swap_names(edit self, first: Str, second: Str) {
   claim @tally == old @tally and has_swapped(old self, self, first, second)
 
-  was_first = @children.swap_remove(first)
-  was_second = @children.swap_remove(second)
+  was_first = unlist(edit @children, edit @census, first)
+  was_second = unlist(edit @children, edit @census, second)
   if take was_first is some(child) { @children[second] = child }
   if take was_second is some(child) { @children[first] = child }
+  @update_census()
 }
 
-// Moves a child out, and leaves a blank one in its place, which is loose. Returns its position too.
+// Moves a child out, and leaves a blank one in its place. Returns its position too.
 fn Category.detach(edit self, name: Str) -> (Category, Int) {
   claim identical(result.0, (old self).child(name))
   claim is_detached(old self, Detached { parent: self, position: result.1 }, name)
@@ -212,14 +214,13 @@ fn Category.detach(edit self, name: Str) -> (Category, Int) {
   position = @children.position(name) else {
     @children[name] = Category {}
     @tally.capacity += no_limit
-    @tally.loose_children += 1
     return (Category {}, @children.size - 1)
   }
 
+  if edit @census is some(kept) { kept.replace(@children, position, blank) }
   child = replace(edit @children.value_at(position), Category {})
   @tally.beneath -= child.tally.floor()
   @tally.capacity += no_limit - child.tally.ceiling()
-  @tally.loose_children += 1 - child.tally.loose_count()
   (child, position)
 }
 
@@ -237,11 +238,39 @@ fn Category.attach(edit self, position: Int, take child: Category) {
 
   @tally.beneath += child.tally.floor()
   @tally.capacity -= no_limit - child.tally.ceiling()
-  @tally.loose_children -= 1 - child.tally.loose_count()
+  if edit @census is some(kept) { kept.replace(@children, position, child) }
   @children.value_at(position) = child
+  @update_census()
+}
+
+// Takes a child out of a category's map and its census. The tally is left to the caller.
+fn unlist(
+  edit children: Map<Text, Category>,
+  edit census: Box<Census>?,
+  name: Str,
+) -> ignorable Category? {
+  proved require is_current(census, children.values())
+  claim is_current(census, children.values())
+
+  if edit census is some(kept) { kept.remove(children, try children.position(name)) }
+  children.swap_remove(name)
+}
+
+// Fewer children than this are quicker to visit than to count.
+const many_children = 8
+
+fn Category.update_census(edit self) {
+  claim @tally == old @tally and identical(@children, old @children)
+
+  if @census is none and @children.size >= many_children { @census = Box.of(Census.new()) }
+  if edit @census is some(kept) { kept.update(@children) }
 }
 
 // The rest of this file is only for claims.
+
+spec fn is_current(census: Box<Census>?, children: [Category]) -> Bool {
+  if census is some(kept) { kept.describes(children) }
+}
 
 // Whether the bounds are in order, and within what the category alone allows.
 pub spec fn Place.is_consistent(self) -> Bool {
@@ -303,10 +332,6 @@ spec fn is_detached(before: Category, detached: Detached, name: Str) -> Bool {
       == before.tally.capacity
         + no_limit
         - (if before.children.has(name) { child.ceiling() } else { 0 })
-    and after.tally.loose_children
-      == before.tally.loose_children
-        + 1
-        - (if before.children.has(name) { child.loose_count() } else { 0 })
     and after.children.position(name) == detached.position
     and identical(after.children.get(name), some(blank))
     and keeps_siblings(before, after, name)

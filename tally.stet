@@ -26,7 +26,6 @@ pub data Tally {
   beneath: Amount = 0,
   // The sum of their ceilings.
   capacity: Capacity = 0,
-  loose_children: Size = 0,
 }
 
 // The least that the category can hold, going only by itself and its descendants.
@@ -48,12 +47,9 @@ pub fn Tally.beside(self, child: Tally) -> Span {
   }
 }
 
-// Whether it can hold more than its floor.
-pub fn Tally.is_loose(self) -> Bool { @floor() < @ceiling() }
-
-// What the category adds to its parent's count of loose children.
-pub fn Tally.loose_count(self) -> Size {
-  if @is_loose() { 1 } else { 0 }
+// How much more than its floor it can hold, or 0 if it has no limit.
+pub fn Tally.width(self) -> Amount {
+  if @floor() < @ceiling() < no_limit { Int(@ceiling() - @floor()) } else { 0 }
 }
 
 // Returns the bounds of a child, given those of the category itself. If those have no limit, then

@@ -385,6 +385,8 @@ pub fn Totals.amount(self, path: [Text]) -> Answer {
 // Returns the bounds of what's left of a category's amount after the least that each listed child
 // can hold, for any path. It has no greatest if the amount has none.
 pub fn Totals.remainder(self, path: [Text]) -> Range {
+  claim never panics
+  claim terminates
   claim result.least == @amount(path).least() - @explained(path)
   claim if @amount(path).greatest() is some(greatest) {
     result.greatest is some(most) and most == greatest - @explained(path)
@@ -399,6 +401,8 @@ pub fn Totals.remainder(self, path: [Text]) -> Range {
 // Returns how much of a category's amount is left after the least that each child can hold, or none
 // if that amount is only bounded. An amount that's deduced for a child counts as explained.
 pub fn Totals.unexplained(self, path: [Text]) -> Amount? {
+  claim never panics
+  claim terminates
   claim (result is none) == (@amount(path) is :bounded(_, _))
   claim if result is some(remainder) { remainder == @least(path) - @explained(path) }
 

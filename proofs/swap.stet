@@ -137,7 +137,6 @@ proof fn alike_by_children(before: Category, after: Category, first: Text, secon
   prove names.map(name => after.child(name).tally) == tallies(before)
   permutation_sum(tallies(after), tallies(before), tally => tally.floor())
   permutation_sum(tallies(after), tallies(before), tally => tally.ceiling())
-  permutation_sum(tallies(after), tallies(before), tally => tally.loose_count())
 }
 
 proof fn same_members(one: [Text], other: [Text]) {
