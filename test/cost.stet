@@ -151,6 +151,35 @@ fn time_of(edit totals: Totals, calls: Calls) -> Duration {
   best
 }
 
+// Whether one more town can be listed and removed within a time, once that's been done a few times.
+fn can_churn(edit totals: Totals, limit: Duration) -> Bool {
+  for _ in 0..10 {
+    start = Clock.monotonic()
+    totals.list(["region", "new town"])
+    totals.remove(["region", "new town"])
+    if Clock.monotonic() - start <= limit { return true }
+  }
+
+  false
+}
+
+// Tries every size on the way up and down, since a region that gave its memory back too eagerly
+// would be rebuilt by each call at just a few of them.
+fn can_churn_at_every_size(towns: Int, limit: Duration) -> Bool {
+  var totals = Totals.new()
+  for town in 0..towns {
+    totals.list(["region", "town {town}"])
+    if not can_churn(edit totals, limit) { return false }
+  }
+
+  for town in 0..towns {
+    totals.remove(["region", "town {town}"])
+    if not can_churn(edit totals, limit) { return false }
+  }
+
+  true
+}
+
 // The large map is a thousand times the size, so a cost that grew with it would be far over.
 fn main() -> u8 {
   for figures in Figures.all {
@@ -169,6 +198,13 @@ fn main() -> u8 {
         return 1
       }
     }
+  }
+
+  // The limit for one is the time of a hundred in a small region.
+  var small = map_of(100, :exact)
+  if not can_churn_at_every_size(100_000, limit: time_of(edit small, :list_and_remove)) {
+    Console.print("listing and removing a town is slow at some size")
+    return 1
   }
 
   0

@@ -1,4 +1,4 @@
-// Checks that the memory of removed towns is free for the next ones.
+// Checks that the memory of removed towns is free for the next ones, however they were removed.
 
 import totals { Totals }
 import unix
@@ -6,44 +6,79 @@ import unix
 const regions = 30
 const towns = 100_000
 
+// How a region's towns are taken out, one at a time.
+table Way       | children_left: Int {
+  forward       | 0
+  backward      | 0
+  all_but_one   | 1
+  all_but_a_few | towns / 200
+  by_renaming   | 1
+  from_ranges   | 0
+  from_counties | towns / 200
+}
+
 fn peak_bytes() -> Int {
   :ok(_, _, peak) = Process.resource_usage() else panic("the peak memory can't be read")
   peak
 }
 
-fn fill(edit totals: Totals, region: Text) {
-  for town in 0..towns { totals.state([region, "town {town}"], 1) }
+fn path_of(region: Text, town: Int, way: Way) -> List<Text> {
+  if way is :from_counties { return [region, "county {town / 200}", "town {town}"] }
+  [region, "town {town}"]
+}
+
+fn fill(edit totals: Totals, region: Text, way: Way) {
+  for town in 0..towns {
+    width = if way is :from_ranges { town } else { 0 }
+    totals.state_range(path_of(region, town, way), 1, 1 + width)
+  }
+}
+
+fn take_out(edit totals: Totals, region: Text, way: Way) {
+  for town in 0..towns {
+    path = path_of(region, town, way)
+    match way {
+      :forward | :from_ranges | :from_counties => totals.remove(path)
+      :backward => totals.remove(path_of(region, towns - 1 - town, way))
+      :all_but_one => if town > 0 { totals.remove(path) }
+      :all_but_a_few => if town % 200 > 0 { totals.remove(path) }
+      :by_renaming => totals.rename(path, "town 0")
+    }
+  }
 }
 
 fn remove_regions() {
   var totals = Totals.new()
   for region in 0..regions {
-    fill(edit totals, "region {region}")
+    fill(edit totals, "region {region}", :forward)
     totals.remove(["region {region}"])
   }
 }
 
-fn remove_towns() {
+fn remove_towns(way: Way) {
   var totals = Totals.new()
   for region in 0..regions {
-    fill(edit totals, "region {region}")
-    for town in 0..towns { totals.remove(["region {region}", "town {town}"]) }
+    fill(edit totals, "region {region}", way)
+    take_out(edit totals, "region {region}", way)
   }
 
   names = totals.children([])
+  towns_left = if way is :from_counties { 0 } else { regions * way.children_left }
   is_right = names.size == regions
-    and names.all(name => totals.children([name]).is_empty())
-    and totals.amount([]) == :bounded(0, none)
-  if not is_right { panic("the emptied regions are wrong") }
+    and names.all(name => totals.children([name]).size == way.children_left)
+    and totals.amount([]) == :bounded(towns_left, none)
+  if not is_right { panic("the regions that are left are wrong") }
 }
 
 fn main() -> u8 {
   remove_regions()
   limit = 2 * peak_bytes()
-  remove_towns()
-  if peak_bytes() > limit {
-    Console.print("the peak was {peak_bytes()} bytes, and the limit is {limit}")
-    return 1
+  for way in Way.all {
+    remove_towns(way)
+    if peak_bytes() > limit {
+      Console.print("{way} had a peak of {peak_bytes()} bytes, and the limit is {limit}")
+      return 1
+    }
   }
 
   0
