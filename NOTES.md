@@ -16,6 +16,7 @@ None.
 10. Renaming to a name that the parent doesn't list changes no amount, label or remainder. Those of the category and its descendants are just found under the new name.
 11. A line with a missing name is never taken for a category or the whole map.
 12. A printed refusal is one line with no hidden character, and each name can be read back from it exactly.
+13. A map's memory follows what it lists now, however it shrank.
 
 ## Other rules
 - If an edit could be refused for several reasons, it gets the first of these: `:negative`, `:least_above_greatest` or `:unit_below_one`, `:not_a_multiple`, `:closed_to`, `:exceeded` or `:short`, and `:too_large`.

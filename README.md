@@ -118,7 +118,7 @@ A path is a list of names from the top down. Names are compared exactly, and can
 
 An open category may always have children that nobody has listed. A closed one with no children holds zero, so leave a town open if it has no subdivisions.
 
-A call's average time depends on the length of its path and not on the size of the map, except that `children` sorts the names, `remove` frees what it removes and `rename` frees what it replaces. A million towns can be listed, read and stated in about a second.
+A call's average time depends on the length of its path and not on the size of the map, except that `children` sorts the names, `remove` frees what it removes and `rename` frees what it replaces. A million towns can be listed, read and stated in about a second. A map's memory follows what it lists now: a category gives back the room of its removed children once three quarters of them have gone, or all of them if it had fewer than eight.
 
 A remainder can be watched as figures arrive, with one limit: for a closed category, `remainder` and `unexplained` take longer the more different *widths* its children have. A child's width is its greatest amount less its least, going by its own figure and what's beneath it. Towns with exact, rounded or suppressed figures have only a few widths between them, however many towns there are. With very many, more than one for every 32 children, a call may visit each child, which takes about a millisecond for 200,000.
 
@@ -186,4 +186,5 @@ No call panics or runs forever, so no sum overflows and no index is out of range
 - How answers, ranges and refusals are printed, by examples. tests/printing.tests also reads generated names back from refusals, and checks for every character of Unicode that it's escaped just when it should be.
 - That the code on this page works in a program that adds the package. test/readme.sh runs it, and slow/importer.sh proves one that forbids panics and makes every call but `remove` and `rename`.
 - That a call's time doesn't grow with the map, apart from the exceptions under Calls. test/cost.stet times the calls on a hundred towns and on a hundred thousand, with exact figures and with ranges of one width, several and many. test/watch.stet watches the remainder of 200,000 rounded towns.
+- That removed categories give their memory back. test/memory.stet empties thirty regions of 100,000 towns in several ways.
 - That a path can be of any depth. test/large.stet runs a million categories, side by side and nested.

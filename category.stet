@@ -164,6 +164,7 @@ pub fn Category.apply(edit self, path: [Text], change: Change) {
   current.tally = current.tally_after(change)
   if change is :remove_child(name) {
     unlist(edit current.children, edit current.census, name)
+    current.free_spare_room()
     current.update_census()
   }
 
@@ -264,6 +265,17 @@ fn Category.update_census(edit self) {
 
   if @census is none and @children.size >= many_children { @census = Box.of(Census.new()) }
   if edit @census is some(kept) { kept.update(@children) }
+}
+
+// Frees the room of removed children once three quarters have gone, which spreads the cost over
+// their removals. A category with no census has little room, and keeps it until it's empty.
+fn Category.free_spare_room(edit self) {
+  claim @tally == old @tally and identical(@children.entry_list(), old @children.entry_list())
+
+  if @children.size <= (@census?.most_children else 0) / 4 {
+    @census = none
+    @children.shrink_to_fit()
+  }
 }
 
 // The rest of this file is only for claims.

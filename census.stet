@@ -13,7 +13,9 @@ import ./tally { no_limit }
 pub type Census {
   // How many of the counted children have each width, apart from 0.
   counts: Map<Amount, Size> = Map(),
-  pub readonly counted: Size = 0,
+  counted: Size = 0,
+  // The most children that the category has had since the census began, and so still has room for.
+  pub readonly most_children: Size = 0,
 }
 
 // The sum of some widths, and the sum of how far each is above a slack.
@@ -95,6 +97,8 @@ pub fn Census.remove(edit self, children: Map<Text, Category>, position: Int) {
 pub fn Census.update(edit self, children: Map<Text, Category>) {
   proved require @describes(children.values())
   claim @describes(children.values())
+
+  @most_children = max(@most_children, children.size)
 
   // The counts may grow to twice their room. Otherwise one child's corrections could have all the
   // others counted and uncounted each time.

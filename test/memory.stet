@@ -6,15 +6,16 @@ import unix
 const regions = 30
 const towns = 100_000
 
-// How a region's towns are taken out, one at a time.
+// How a region's towns are taken out, one at a time. A peak never falls, so the last way is the
+// one that may take the most.
 table Way       | children_left: Int {
   forward       | 0
   backward      | 0
   all_but_one   | 1
-  all_but_a_few | towns / 200
   by_renaming   | 1
   from_ranges   | 0
   from_counties | towns / 200
+  all_but_a_few | towns / 200
 }
 
 fn peak_bytes() -> Int {
@@ -72,8 +73,11 @@ fn remove_towns(way: Way) {
 
 fn main() -> u8 {
   remove_regions()
-  limit = 2 * peak_bytes()
+  one_region = peak_bytes()
   for way in Way.all {
+    // The towns that stay need memory too, and each may have room for four.
+    staying = if way is :all_but_a_few { regions * way.children_left } else { 0 }
+    limit = 2 * one_region + 4 * staying * one_region / towns
     remove_towns(way)
     if peak_bytes() > limit {
       Console.print("{way} had a peak of {peak_bytes()} bytes, and the limit is {limit}")
