@@ -362,9 +362,7 @@ pub fn Totals.amount(self, path: [Text]) -> Answer {
   }
 
   // There's no greatest just when the amount could be more than an Int holds.
-  claim (result.greatest() is none) == @could_be(path, Int.max_value() + 1) by {
-    world.could_be_is_allowed(@root, path, Int.max_value() + 1)
-  }
+  claim (result.greatest() is none) == @could_be(path, Int.max_value() + 1)
 
   // The figures are never impossible, so there's always something within the bounds.
   claim @could_be(path, result.least())

@@ -26,8 +26,6 @@ proof fn has_every_width(counts: Map<Amount, Size>, children: [Category], slack:
 
   prove every child in children {
     child.tally.width() == 0 or counts.keys().has(child.tally.width())
-  } by {
-    prove children.count(other => other.tally.width() == child.tally.width()) > 0
   }
 }
 
