@@ -120,7 +120,7 @@ An open category may always have children that nobody has listed. A closed one w
 
 A call's average time depends on the length of its path and not on the size of the map, except that `children` sorts the names, `remove` frees what it removes and `rename` frees what it replaces. A million towns can be listed, read and stated in about a second. A map's memory follows what it lists now: a category gives back the room of its removed children once three quarters of them have gone, or all of them if it had fewer than eight.
 
-A remainder can be watched as figures arrive, with one limit: for a closed category, `remainder` and `unexplained` take longer the more different *widths* its children have. A child's width is its greatest amount less its least, going by its own figure and what's beneath it. Towns with exact, rounded or suppressed figures have only a few widths between them, however many towns there are. With very many, more than one for every 32 children, a call may visit each child, which takes about a millisecond for 200,000.
+A remainder can be watched as figures arrive, with one limit: for a closed category, `remainder` and `unexplained` take longer the more different *widths* its children have. A child's width is its greatest amount less its least, going by its own figure and what's beneath it. Towns with exact, rounded or suppressed figures have only a few widths between them, however many towns there are. With very many, more than one for every 32 children, a call may visit each child, which takes about a millisecond for 200,000. Edits that keep taking a category well past that many widths and back take up to about four times as long as others.
 
 ## Refusals
 The three ways to state a figure, `list`, `close`, `remove` and `rename` can fail with a `Refusal`, which has the path of the `category` whose rule would be broken, and a `reason`. That category may be above the one that you edited. If several figures would be broken, it's the deepest.

@@ -99,7 +99,7 @@ pub fn Category.explained(self, least: Amount) -> i128 {
   claim 0 <= result <= least
 
   proof sum_of_leasts(self, @children.values(), least)
-  if not @tally.is_closed { return @tally.beneath }
+  if not @tally.is_closed or least == @tally.beneath { return @tally.beneath }
 
   // No child can be further than this below its ceiling. That holds none of them above its floor
   // if two have no limit.

@@ -71,7 +71,8 @@ fn printed(name: Text) -> Text {
     and not name.is_empty()
     and not name.starts_with(" ")
     and not name.ends_with(" ")
-    and not name.chars.any(char => char is '>' | ':' | '"' or is_hidden(char))
+    and not has_hidden(name)
+    and not name.bytes.any(byte => byte is '>' | ':' | '"')
   if is_plain { name } else { quoted(name) }
 }
 
@@ -87,6 +88,11 @@ fn quoted(text: Str) -> Text {
   }
 
   escaped
+}
+
+// Most names are ASCII, which is quicker to search, and where only the controls are hidden.
+fn has_hidden(name: Str) -> Bool {
+  if name.is_ascii() { name.has_controls() } else { name.chars.any(is_hidden) }
 }
 
 // Whether a reader could miss the character, or take it for a plain space or the end of the line.
