@@ -10,7 +10,7 @@ cd "$folder"
 stet new . tool empty > /dev/null
 stet add "$package" local/totals > /dev/null
 
-printf 'import local/totals { Totals }\n\nmust only panic explicitly\n' > src/main.stet
+printf 'import local/totals { Totals, parse_path }\n\nmust only panic explicitly\n' > src/main.stet
 
 # Each call gets a function, so that a failure names it. README.md says why `remove` and `rename`
 # are left out.
@@ -37,6 +37,7 @@ totals.reopen(path)
 if totals.amount(path).least() == a or totals.figure(path) is none { return false }
 if totals.remainder(path).least == a or totals.unexplained(path) == b { return false }
 if totals.is_listed(path) or totals.is_closed(path) { return totals.children(path).is_empty() }
+for line in path { totals.list(parse_path(line)) catch _ { return false } }
 END
 
 printf '\nfn main() {\n  var totals = Totals.new()\n' >> src/main.stet
