@@ -1,7 +1,7 @@
 # Notes
 
 ## Open questions
-None.
+- Is one pattern of edits allowed to be slower by more than the ticket's quarter? Give 12,600 of 200,000 rounded towns ranges that all differ in width, round them again, and keep doing so. Those edits take about four times as long as others, since the widths are counted anew each time. Counting every width always would avoid that, but would double the time of each edit on any table with very many widths, and add half to its memory.
 
 ## Rules that must always hold
 1. The amounts beneath a category never exceed its figure's greatest, and those beneath a closed category can always reach its least.
