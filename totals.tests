@@ -249,6 +249,12 @@ test "children are sorted, and include those with no figure" {
   expect totals.children(["north"]).is_empty() and totals.children(["west"]).is_empty()
 }
 
+test "children are sorted by their bytes" {
+  var totals = Totals.new()
+  for name in ["ayr", "\u{c9}ire", "9", "Zürich", "10", "Ayr"] { totals.list([name]) }
+  expect totals.children([]) == ["10", "9", "Ayr", "Zürich", "ayr", "\u{c9}ire"]
+}
+
 test "a figure can be read back, and a deduced amount isn't one" {
   totals = two_regions()
   expect totals.figure(["north"]) == Range { least: 30, greatest: 30 }

@@ -27,6 +27,10 @@ test "any other line is split at each slash, with nothing trimmed" {
   expect parse_path(" ") == [" "]
 }
 
+test "a hidden character alone is a name" {
+  expect parse_path("North/\u{200b}") == ["North", "\u{200b}"]
+}
+
 test "a path that's given directly may be empty, or have an empty name" {
   var hives = Totals.new()
   hives.state(["North"], 400)

@@ -1,7 +1,7 @@
 // Reads printed refusals back as a person would, whatever their names hold.
 
 import json
-import totals { MissingName, Refusal, Totals }
+import totals { MissingName, Refusal, Totals, parse_path }
 import unicode
 
 // Names are mostly built from the pieces that a refusal is printed with, and from hidden ones.
@@ -133,4 +133,17 @@ test "a category's hidden characters are escaped, and its visible ones aren't" {
   var totals = Totals.new()
   expect totals.state([region, town], -1) fails refusal
     and "{refusal}" == "{shown}: an amount can't be negative"
+}
+
+test "a backslash alone doesn't bring quotes" {
+  (name, shown) = each((`A\B`, `A\B`), (`A\B:`, `"A\\B:"`), ("Ba\u{7f}th", `"Ba\u007fth"`))
+  var totals = Totals.new()
+  totals.close([])
+  expect totals.state([name], 1) fails refusal
+    and "{refusal}" == "the whole map: it's closed, and doesn't list {shown}"
+}
+
+test "a refused line is shown with what it hides" {
+  expect parse_path("/Ba\u{ad}th") fails missing
+    and "{missing}" == `the line "/Ba\u00adth" has a missing name`
 }

@@ -1,7 +1,73 @@
-// Checks the remainders of a category that has too many children for the model to search.
+// Categories that have too many children for the model to search.
 
 import random
-import totals { Range, Totals }
+import totals { Range, Refusal, Totals }
+
+// Each town is 10 to the nearest 10.
+fn ten_rounded_towns() -> Totals {
+  var totals = Totals.new()
+  for town in 1..=10 { totals.state_rounded(["T{town}"], 10, 10) }
+  totals
+}
+
+test "a copy goes its own way" {
+  var original = ten_rounded_towns()
+  original.state([], 138)
+  original.close([])
+  expect original.amount(["T2"]) == :bounded(12, 14) and original.unexplained([]) == 18
+
+  var other = copy original
+  other.state(["T1"], 12)
+  expect other.amount(["T2"]) == :deduced(14) and other.unexplained([]) == 0
+  expect original.amount(["T2"]) == :bounded(12, 14) and original.unexplained([]) == 18
+}
+
+test "a remainder follows one child with no limit, then two, then one" {
+  var totals = ten_rounded_towns()
+  totals.state_range(["Isles"], 3)
+  totals.state([], 200)
+  totals.close([])
+  expect totals.amount(["Isles"]) == :bounded(60, 150) and totals.unexplained([]) == 90
+
+  totals.reopen([])
+  totals.list(["Cape"])
+  totals.close([])
+  expect totals.amount(["Isles"]) == :bounded(3, 150) and totals.unexplained([]) == 147
+
+  expect totals.rename(["Cape"], "Isles") == true
+  expect totals.figure(["Isles"]) is none
+  expect totals.amount(["Isles"]) == :bounded(60, 150) and totals.unexplained([]) == 90
+}
+
+test "a table of many widths shrinks" {
+  var totals = Totals.new()
+  for town in 1..=40 { totals.state_range(["T{town}"], 0, town) }
+  totals.close([])
+  expect totals.amount([]) == :bounded(0, 820)
+
+  for town in 1..=37 { totals.remove(["T{town}"]) }
+  expect totals.amount([]) == :bounded(0, 117)
+
+  totals.state([], 110)
+  expect totals.amount(["T38"]) == :bounded(31, 38) and totals.unexplained([]) == 14
+}
+
+test "an emptied region keeps its figure and its closed mark" {
+  var totals = Totals.new()
+  totals.state_range(["North"], 0, 50)
+  for town in 1..=12 { totals.state(["North", "T{town}"], 1) }
+  totals.close(["North"])
+  expect totals.amount(["North"]) == :deduced(12)
+
+  for town in 1..=12 { totals.remove(["North", "T{town}"]) }
+  expect totals.amount(["North"]) == :deduced(0) and totals.children(["North"]).is_empty()
+  expect totals.is_closed(["North"])
+    and totals.figure(["North"]) == Range { least: 0, greatest: 50 }
+  expect totals.state(["North", "Ayr"], 0) fails Refusal {
+    category: ["North"],
+    reason: :closed_to("Ayr"),
+  }
+}
 
 // Makes one edit among the children of an open map. Each range has one of so many widths.
 fn edit_at_random(edit totals: Totals, edit rng: random.Rng, towns: Int, widths: Int) {
