@@ -3,7 +3,7 @@
 
 part proofs/category, proofs/swap
 
-import ./census { Census, excess_is_bounded, excess_of }
+import ./census { Census, excess_is_bounded, excess_of, unlimited_count }
 import ./proposal {
   Proposal, beneath_is_bounded, children_but, level_fits, level_is_right, tally_after_is_right,
 }
@@ -108,11 +108,7 @@ pub fn Category.explained(self, least: Amount) -> i128 {
 
   // A child that's wider than the slack is held above its floor by the difference.
   proof excess_is_bounded(@children.values(), Int(slack))
-  spread = (@census?.value else empty_census).spread(@children, Int(slack))
-
-  // So is the one child that may have no limit, whose room is all that the widths leave out.
-  unlimited = @tally.capacity - @tally.beneath - spread.total
-  @tally.beneath + spread.excess + max(unlimited - slack, 0)
+  @tally.beneath + (@census?.value else empty_census).excess(@children, Int(slack))
 }
 
 // Returns the tally that a change would leave, which may be an impossible one.

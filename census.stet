@@ -8,57 +8,49 @@ part proofs/census
 
 import ./category { Category }
 import ./range { Amount }
-import ./tally { no_limit }
+import ./tally { Tally, no_limit }
 
 pub type Census {
-  // How many of the counted children have each width, apart from 0.
+  // How many of the counted children have each width, of those that have a limit and aren't exact.
   counts: Map<Amount, Size> = Map(),
+  // The sum of the widths of those with no limit, which would otherwise need a count for each
+  // floor. A remainder only needs it when there's just one of them.
+  unlimited_width: i128 = 0,
   counted: Size = 0,
   // The most children that the category has had since the census began, and so still has room for.
   pub readonly most_children: Size = 0,
 }
 
-// The sum of some widths, and the sum of how far each is above a slack.
-pub data Spread { total: i128 = 0, excess: i128 = 0 }
-
 pub fn Census.new() -> Census { Census {} }
 
-// Adds up the widths of all the children, whether or not they're counted.
-pub fn Census.spread(self, children: Map<Text, Category>, slack: Amount) -> Spread {
+// Adds up how far each child's width is above a slack, whether or not the child is counted.
+pub fn Census.excess(self, children: Map<Text, Category>, slack: Amount) -> i128 {
   proved require @describes(children.values())
-  claim result.total == excess_of(children.values(), 0)
-  claim result.excess == excess_of(children.values(), slack)
+  proved require unlimited_count(children.values()) <= 1
+  claim result == excess_of(children.values(), slack)
 
   spec all = children.values()
-  var spread = Spread {}
+  spec unlimited = max(@unlimited_width - slack, 0)
+  proof unlimited_width_is_bounded(all[..@counted])
+  var excess = max(@unlimited_width - slack, 0)
   for i in 0..@counts.size {
-    invariant spread.total == excess_among(all[..@counted], @counts.keys()[..i], 0)
-    invariant spread.excess == excess_among(all[..@counted], @counts.keys()[..i], slack)
+    invariant excess == unlimited + excess_among(all[..@counted], @counts.keys()[..i], slack)
 
-    proof one_more_width(all[..@counted], @counts.keys(), i, 0)
     proof one_more_width(all[..@counted], @counts.keys(), i, slack)
     proof excess_among_is_bounded(all[..@counted], @counts.keys()[..i], slack)
-    spread.add(@counts.key_at(i), @counts.value_at(i), slack)
+    excess += i128(max(@counts.key_at(i) - slack, 0)) * @counts.value_at(i)
   }
 
-  proof has_every_width(@counts, all[..@counted], 0)
   proof has_every_width(@counts, all[..@counted], slack)
+  proof excess_splits(all[..@counted], slack)
   for i in @counted..children.size {
-    invariant spread.total == excess_of(all[..i], 0)
-    invariant spread.excess == excess_of(all[..i], slack)
+    invariant excess == excess_of(all[..i], slack)
 
     proof excess_is_bounded(all[..i], slack)
-    spread.add(children.value_at(i).tally.width(), 1, slack)
+    excess += max(children.value_at(i).tally.width() - slack, 0)
   }
 
-  spread
-}
-
-fn Spread.add(edit self, width: Amount, count: Size, slack: Amount) {
-  proved require 0 <= @excess <= @total <= no_limit * Size.largest()
-
-  @total += i128(width) * count
-  @excess += i128(max(width - slack, 0)) * count
+  excess
 }
 
 // Notes that the child at a position is about to have another width.
@@ -72,11 +64,9 @@ pub inline fn Census.replace(
   claim @describes(children.values().with_item_at(position, child))
 
   if position >= @counted { return }
-  before = children.value_at(position).tally.width()
-  after = child.tally.width()
-  if before == after { return }
-  decrement(edit @counts, before)
-  increment(edit @counts, after)
+  proof unlimited_width_is_bounded(children.values()[..@counted])
+  @uncount(children.value_at(position).tally)
+  @count(child.tally)
 }
 
 // Notes that the child at a position is about to go, and that the last one will take its place.
@@ -84,10 +74,11 @@ pub fn Census.remove(edit self, children: Map<Text, Category>, position: Int) {
   proved require @describes(children.values()) and 0 <= position < children.size
   claim @describes(children.values().swap_removed(position))
 
+  proof unlimited_width_is_bounded(children.values()[..@counted])
   if @counted < children.size {
     @replace(children, position, children.value_at(children.size - 1))
   } else {
-    decrement(edit @counts, children.value_at(position).tally.width())
+    @uncount(children.value_at(position).tally)
     @counted -= 1
   }
 }
@@ -108,8 +99,9 @@ pub fn Census.update(edit self, children: Map<Text, Category>) {
       invariant @describes(children.values())
       decreases @counted
 
+      proof unlimited_width_is_bounded(children.values()[..@counted])
       @counted -= 1
-      decrement(edit @counts, children.value_at(@counted).tally.width())
+      @uncount(children.value_at(@counted).tally)
     }
   }
 
@@ -117,38 +109,64 @@ pub fn Census.update(edit self, children: Map<Text, Category>) {
     invariant @describes(children.values())
     decreases children.size - @counted
 
-    increment(edit @counts, children.value_at(@counted).tally.width())
+    proof unlimited_width_is_bounded(children.values()[..@counted])
+    @count(children.value_at(@counted).tally)
     @counted += 1
   }
 }
 
-fn increment(edit counts: Map<Amount, Size>, width: Amount) {
-  proved require (counts.get(width) else 0) < Size.largest()
+fn Census.count(edit self, child: Tally) {
+  proved require @unlimited_width <= no_limit * Size.largest() and child.is_consistent()
+  proved require not child.has_limit() or (@counts.get(Int(child.width())) else 0) < Size.largest()
 
-  if width > 0 { counts.get_or_insert(width, 0) += 1 }
+  if not child.has_limit() {
+    @unlimited_width += child.width()
+  } else if child.width() > 0 {
+    @counts.get_or_insert(Int(child.width()), 0) += 1
+  }
 }
 
-fn decrement(edit counts: Map<Amount, Size>, width: Amount) {
-  proved require width == 0 or (counts.get(width) else 0) > 0
+fn Census.uncount(edit self, child: Tally) {
+  proved require @unlimited_width >= 0 and child.is_consistent()
+  proved require if child.has_limit() and child.width() > 0 {
+    (@counts.get(Int(child.width())) else 0) > 0
+  }
 
-  if width == 0 { return }
-  edit count = counts.get(width) else panic("the width was counted")
-  count -= 1
-  if count == 0 { counts.swap_remove(width) }
+  if not child.has_limit() {
+    @unlimited_width -= child.width()
+  } else if child.width() > 0 {
+    edit count = @counts.get(Int(child.width())) else panic("the width was counted")
+    count -= 1
+    if count == 0 { @counts.swap_remove(Int(child.width())) }
+  }
 }
 
 // The rest of this file is only for claims.
 
 // Whether the counts are those of the first of these children.
 pub spec fn Census.describes(self, children: [Category]) -> Bool {
-  @counted <= children.size and are_counts_of(@counts, children[..@counted])
+  @counted <= children.size
+    and are_counts_of(@counts, children[..@counted])
+    and @unlimited_width == unlimited_width_of(children[..@counted])
 }
 
 spec fn are_counts_of(counts: Map<Amount, Size>, children: [Category]) -> Bool {
   every width: Amount {
-    (counts.get(width) else 0)
-      == if width == 0 { 0 } else { children.count(child => child.tally.width() == width) }
+    (counts.get(width) else 0) == if width == 0 { 0 } else { count_of(children, width) }
   }
+}
+
+// How many children have a limit and this width.
+spec fn count_of(children: [Category], width: Int) -> Int {
+  children.count(child => child.tally.has_limit() and child.tally.width() == width)
+}
+
+spec fn unlimited_width_of(children: [Category]) -> Int {
+  children.sum(child => if child.tally.has_limit() { 0 } else { child.tally.width() })
+}
+
+pub spec fn unlimited_count(children: [Category]) -> Int {
+  children.count(child => not child.tally.has_limit())
 }
 
 // The sum of how far each child's width is above a slack.

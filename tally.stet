@@ -47,10 +47,10 @@ pub fn Tally.beside(self, child: Tally) -> Span {
   }
 }
 
-// How much more than its floor it can hold, or 0 if it has no limit.
-pub fn Tally.width(self) -> Amount {
-  if @floor() < @ceiling() < no_limit { Int(@ceiling() - @floor()) } else { 0 }
-}
+pub fn Tally.has_limit(self) -> Bool { @ceiling() < no_limit }
+
+// How far its ceiling is above its floor, even if that ceiling is `no_limit`.
+pub fn Tally.width(self) -> i128 { @ceiling() - @floor() }
 
 // Returns the bounds of a child, given those of the category itself. If those have no limit, then
 // no figure above the child has a greatest, and its siblings take nothing from it.

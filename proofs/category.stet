@@ -120,14 +120,11 @@ proof fn sum_of_leasts(parent: Category, children: [Category], least: Int) {
   spec sum = children.sum(child => parent.least_of(child, least))
   spec floors = children.sum(child => child.tally.floor())
   spec ceilings = children.sum(child => child.tally.ceiling())
-  spec unlimited = ceilings - floors - excess_of(children, 0)
   spec slack = if parent.tally.is_closed { parent.tally.capacity - least } else { no_limit }
   claim 0 <= floors <= ceilings and floors <= sum <= max(floors, ceilings - slack)
   claim if slack >= no_limit { sum == floors }
-  claim unlimited == 0 or (unlimited > 0 and ceilings >= no_limit)
-  claim if parent.tally.is_closed and ceilings < 2 * no_limit {
-    sum == floors + excess_of(children, slack) + max(unlimited - slack, 0)
-  }
+  claim if parent.tally.is_closed { sum == floors + excess_of(children, slack) }
+  claim unlimited_count(children) * no_limit <= ceilings
 
   if children.size > 0 { sum_of_leasts(parent, children[..children.size - 1], least) }
 }
