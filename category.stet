@@ -3,7 +3,8 @@
 
 part proofs/category, proofs/swap
 
-import ./census { Census, excess_is_bounded, excess_of, unlimited_count }
+import ./census { excess_is_bounded, excess_of, unlimited_count }
+import ./children { Children }
 import ./proposal {
   Proposal, beneath_is_bounded, children_but, level_fits, level_is_right, tally_after_is_right,
 }
@@ -12,23 +13,18 @@ import ./tally { Span, Tally, ceiling_of, no_limit }
 
 pub type Category {
   pub readonly tally: Tally = Tally {},
-  pub readonly children: Map<Text, Category> = Map(),
-  // Only a category with many children has one. It's boxed, so that the others stay small.
-  census: Box<Census>? = none,
+  pub readonly children: Children = Children.new(),
 }
   // The tally is never out of date.
-  claim @tally.beneath == @children.values().sum(child => child.tally.floor())
-  claim @tally.capacity == @children.values().sum(child => child.tally.ceiling())
-  // Nor is the census.
-  claim is_current(@census, @children.values())
+  claim @tally.beneath == @children.by_name.values().sum(child => child.tally.floor())
+  claim @tally.capacity == @children.by_name.values().sum(child => child.tally.ceiling())
   // The amounts beneath a category can always add up to one that its figure allows.
   claim @tally.is_consistent()
 
+pub fn Category.new() -> Category { Category {} }
+
 // Stands in for any category that isn't listed, since nothing is known about one.
 pub const blank = Category {}
-
-// It counts no children, so it's true of any category.
-const empty_census = Census.new()
 
 pub data Place { category: read Category, bounds: Span }
 
@@ -52,7 +48,7 @@ pub fn Category.find(self, path: [Text]) -> read Category? {
     invariant identical(current, @at(path, depth)) and @lists(path, depth)
 
     proof unlisted_from(self, path, depth + 1)
-    current = try current.children.get(name)
+    current = try current.children.by_name.get(name)
   }
 
   current
@@ -75,7 +71,7 @@ pub fn Category.locate(self, path: [Text]) -> Place {
 
     proof every_category_fits(self, path, depth)
     parent = place.category
-    if parent.children.get(name) is some(child) {
+    if parent.children.by_name.get(name) is some(child) {
       bounds = parent.tally.share(place.bounds, child.tally)
       place = Place { category: child, bounds }
     } else {
@@ -95,10 +91,10 @@ pub fn Category.locate(self, path: [Text]) -> Place {
 // Returns the sum of the children's least amounts, given the category's own least amount.
 pub fn Category.explained(self, least: Amount) -> i128 {
   proved require @tally.floor() <= least <= @tally.ceiling()
-  claim result == @children.values().sum(child => @least_of(child, least))
+  claim result == @children.by_name.values().sum(child => @least_of(child, least))
   claim 0 <= result <= least
 
-  proof sum_of_leasts(self, @children.values(), least)
+  proof sum_of_leasts(self, @children.by_name.values(), least)
   if not @tally.is_closed or least == @tally.beneath { return @tally.beneath }
 
   // No child can be further than this below its ceiling. That holds none of them above its floor
@@ -107,8 +103,8 @@ pub fn Category.explained(self, least: Amount) -> i128 {
   if slack >= no_limit { return @tally.beneath }
 
   // A child that's wider than the slack is held above its floor by the difference.
-  proof excess_is_bounded(@children.values(), Int(slack))
-  @tally.beneath + (@census?.value else empty_census).excess(@children, Int(slack))
+  proof excess_is_bounded(@children.by_name.values(), Int(slack))
+  @tally.beneath + @children.excess(Int(slack))
 }
 
 // Returns the tally that a change would leave, which may be an impossible one.
@@ -118,7 +114,7 @@ pub fn Category.tally_after(self, change: Change) -> Tally {
     :set_figure(figure) => Tally { ..@tally, figure }
     :set_closed(is_closed) => Tally { ..@tally, is_closed }
     :remove_child(name) => {
-      child = @children.get(name) else return @tally
+      child = @children.by_name.get(name) else return @tally
       Tally {
         ..@tally,
         beneath: @tally.beneath - child.tally.floor(),
@@ -158,12 +154,7 @@ pub fn Category.apply(edit self, path: [Text], change: Change) {
   proof beneath_is_bounded(proposal, path.size)
   prove current.tally_after(change).is_consistent()
   current.tally = current.tally_after(change)
-  if change is :remove_child(name) {
-    unlist(edit current.children, edit current.census, name)
-    current.free_spare_room()
-    current.update_census()
-  }
-
+  if change is :remove_child(name) { current.children.remove(name) }
   if change is :swap_names(first, second) { current.swap_names(first, second) }
 
   for depth, name in reverse path {
@@ -190,15 +181,10 @@ pub fn Category.apply(edit self, path: [Text], change: Change) {
   self = current
 }
 
-// The children are moved and not copied, so their size doesn't matter.
 fn Category.swap_names(edit self, first: Str, second: Str) {
   claim @tally == old @tally and has_swapped(old self, self, first, second)
 
-  was_first = unlist(edit @children, edit @census, first)
-  was_second = unlist(edit @children, edit @census, second)
-  if take was_first is some(child) { @children[second] = child }
-  if take was_second is some(child) { @children[first] = child }
-  @update_census()
+  @children.swap_names(first, second)
 }
 
 // Moves a child out, and leaves a blank one in its place. Returns its position too.
@@ -206,16 +192,14 @@ fn Category.detach(edit self, name: Str) -> (Category, Int) {
   claim identical(result.0, (old self).child(name))
   claim is_detached(old self, Detached { parent: self, position: result.1 }, name)
 
-  proof floors_are_within_ceilings(@children.values())
+  proof floors_are_within_ceilings(@children.by_name.values())
   proof siblings_add_up(self, name)
-  position = @children.position(name) else {
-    @children[name] = Category {}
+  position = @children.by_name.position(name) else {
     @tally.capacity += no_limit
-    return (Category {}, @children.size - 1)
+    return (Category {}, @children.add_blank(name))
   }
 
-  if edit @census is some(kept) { kept.replace(@children, position, blank) }
-  child = replace(edit @children.value_at(position), Category {})
+  child = @children.lend(position)
   @tally.beneath -= child.tally.floor()
   @tally.capacity += no_limit - child.tally.ceiling()
   (child, position)
@@ -223,7 +207,8 @@ fn Category.detach(edit self, name: Str) -> (Category, Int) {
 
 // Puts a child in place of the blank one that `detach` left.
 fn Category.attach(edit self, position: Int, take child: Category) {
-  proved require 0 <= position < @children.size and identical(@children.value_at(position), blank)
+  proved require 0 <= position < @children.by_name.size
+    and identical(@children.by_name.value_at(position), blank)
   proved require @tally.beneath + child.tally.floor() <= Int.max_value()
   proved require @tally.beneath + child.tally.floor() <= ceiling_of(@tally.figure)
   proved require if @tally.is_closed {
@@ -235,50 +220,10 @@ fn Category.attach(edit self, position: Int, take child: Category) {
 
   @tally.beneath += child.tally.floor()
   @tally.capacity -= no_limit - child.tally.ceiling()
-  if edit @census is some(kept) { kept.replace(@children, position, child) }
-  @children.value_at(position) = child
-  @update_census()
-}
-
-// Takes a child out of a category's map and its census. The tally is left to the caller.
-fn unlist(
-  edit children: Map<Text, Category>,
-  edit census: Box<Census>?,
-  name: Str,
-) -> ignorable Category? {
-  proved require is_current(census, children.values())
-  claim is_current(census, children.values())
-
-  if edit census is some(kept) { kept.remove(children, try children.position(name)) }
-  children.swap_remove(name)
-}
-
-// Fewer children than this are quicker to visit than to count.
-const many_children = 8
-
-fn Category.update_census(edit self) {
-  claim @tally == old @tally and identical(@children, old @children)
-
-  if @census is none and @children.size >= many_children { @census = Box.of(Census.new()) }
-  if edit @census is some(kept) { kept.update(@children) }
-}
-
-// Frees the room of removed children once three quarters have gone, which spreads the cost over
-// their removals. A category with no census has little room, and keeps it until it's empty.
-fn Category.free_spare_room(edit self) {
-  claim @tally == old @tally and identical(@children.entry_list(), old @children.entry_list())
-
-  if @children.size <= (@census?.most_children else 0) / 4 {
-    @census = none
-    @children.shrink_to_fit()
-  }
+  @children.put_back(position, child)
 }
 
 // The rest of this file is only for claims.
-
-spec fn is_current(census: Box<Census>?, children: [Category]) -> Bool {
-  if census is some(kept) { kept.describes(children) }
-}
 
 // Whether the bounds are in order, and within what the category alone allows.
 pub spec fn Place.is_consistent(self) -> Bool {
@@ -286,7 +231,7 @@ pub spec fn Place.is_consistent(self) -> Bool {
   tally.floor() <= @bounds.floor <= @bounds.ceiling <= tally.ceiling() and @bounds.floor < no_limit
 }
 
-pub spec fn Category.child(self, name: Str) -> Category { @children.get(name) else blank }
+pub spec fn Category.child(self, name: Str) -> Category { @children.by_name.get(name) else blank }
 
 // The category that the first `depth` names of a path lead to.
 pub spec fn Category.at(self, path: [Text], depth: Int) -> Category {
@@ -295,7 +240,7 @@ pub spec fn Category.at(self, path: [Text], depth: Int) -> Category {
 
 // Whether that category is listed. The root always is.
 pub spec fn Category.lists(self, path: [Text], depth: Int) -> Bool {
-  if 0 < depth <= path.size { @at(path, depth - 1).children.has(path[depth - 1]) }
+  if 0 < depth <= path.size { @at(path, depth - 1).children.by_name.has(path[depth - 1]) }
 }
 
 // The least that the category at this depth can hold.
@@ -327,7 +272,7 @@ pub spec fn Category.can_list(self, path: [Text], depth: Int) -> Bool {
   if not 0 < depth <= path.size { return true }
   parent = @at(path, depth - 1)
   @can_list(path, depth - 1)
-    and (parent.children.has(path[depth - 1]) or not parent.tally.is_closed)
+    and (parent.children.by_name.has(path[depth - 1]) or not parent.tally.is_closed)
 }
 
 spec fn is_detached(before: Category, detached: Detached, name: Str) -> Bool {
@@ -339,9 +284,9 @@ spec fn is_detached(before: Category, detached: Detached, name: Str) -> Bool {
     and after.tally.capacity
       == before.tally.capacity
         + no_limit
-        - (if before.children.has(name) { child.ceiling() } else { 0 })
-    and after.children.position(name) == detached.position
-    and identical(after.children.get(name), some(blank))
+        - (if before.children.by_name.has(name) { child.ceiling() } else { 0 })
+    and after.children.by_name.position(name) == detached.position
+    and identical(after.children.by_name.get(name), some(blank))
     and keeps_siblings(before, after, name)
 }
 
@@ -350,20 +295,24 @@ spec fn is_attached(before: Category, after: Category, position: Int, child: Cat
     and after.tally.is_closed == before.tally.is_closed
     and after.tally.beneath == before.tally.beneath + child.tally.floor()
     and after.tally.capacity == before.tally.capacity - no_limit + child.tally.ceiling()
-    and 0 <= position < before.children.size
-    and identical(after.children.get(before.children.key_at(position)), some(child))
-    and keeps_siblings(before, after, before.children.key_at(position))
+    and 0 <= position < before.children.by_name.size
+    and identical(after.children.by_name.get(before.children.by_name.key_at(position)), some(child))
+    and keeps_siblings(before, after, before.children.by_name.key_at(position))
 }
 
 spec fn keeps_siblings(before: Category, after: Category, name: Str) -> Bool {
   every other: Text {
-    other == name or identical(after.children.get(other), before.children.get(other))
+    other == name
+      or identical(after.children.by_name.get(other), before.children.by_name.get(other))
   }
 }
 
 spec fn has_swapped(before: Category, after: Category, first: Str, second: Str) -> Bool {
   every name: Text {
-    identical(after.children.get(swapped(name, first, second)), before.children.get(name))
+    identical(
+      after.children.by_name.get(swapped(name, first, second)),
+      before.children.by_name.get(name),
+    )
   }
 }
 
@@ -424,17 +373,17 @@ pub spec fn is_edit(before: Category, after: Category, path: [Text], change: Cha
   if path.first() is some(name) {
     return after.tally.figure == before.tally.figure
       and after.tally.is_closed == before.tally.is_closed
-      and after.children.has(name)
+      and after.children.by_name.has(name)
       and keeps_siblings(before, after, name)
       and is_edit(before.child(name), after.child(name), path[1..], change)
   }
 
   is_changed(before.tally, after.tally, change)
     and if change is :remove_child(name) {
-      not after.children.has(name) and keeps_siblings(before, after, name)
+      not after.children.by_name.has(name) and keeps_siblings(before, after, name)
     } else if change is :swap_names(first, second) {
       has_swapped(before, after, first, second)
     } else {
-      identical(after.children, before.children)
+      identical(after.children.by_name, before.children.by_name)
     }
 }

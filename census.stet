@@ -1,8 +1,8 @@
-// What a category with many children keeps about them, so that it needn't visit each one.
+// A count of how many children have each width, so that a remainder needn't visit each child.
 //
-// A remainder only depends on how many children have each width, and a table has few widths as a
-// rule. Where it has very many, counting them all would slow every edit and save little. So a
-// census counts the children from the first on, as far as it has room, and the rest are visited.
+// A remainder only depends on those counts, and a table has few widths as a rule. Where it has very
+// many, counting them all would slow every edit and save little. So a census counts the children
+// from the first on, until it has its quota of widths, and the rest are visited.
 
 part proofs/census
 
@@ -10,15 +10,28 @@ import ./category { Category }
 import ./range { Amount }
 import ./tally { Tally, no_limit }
 
+// Fewer children than this are quicker to visit than to count.
+const fewest_children = 8
+
+// The quota is this many widths, and one more for each so many children. Children are only left
+// uncounted once it's met, so visiting them takes a time that goes by the number of widths.
+const base_quota = 2
+const children_per_width = 32
+
+// Corrections may take the widths to this many times the quota before any child is uncounted.
+// Otherwise one child's corrections could have all the others counted and uncounted each time.
+const overrun_factor = 2
+
+pub fn is_worthwhile(children: Size) -> Bool { children >= fewest_children }
+
 pub type Census {
   // How many of the counted children have each width, of those that have a limit and aren't exact.
   counts: Map<Amount, Size> = Map(),
   // The sum of the widths of those with no limit, which would otherwise need a count for each
   // floor. A remainder only needs it when there's just one of them.
   unlimited_width: i128 = 0,
+  // How many children are counted, from the first on.
   counted: Size = 0,
-  // The most children that the category has had since the census began, and so still has room for.
-  pub readonly most_children: Size = 0,
 }
 
 pub fn Census.new() -> Census { Census {} }
@@ -83,19 +96,14 @@ pub fn Census.remove(edit self, children: Map<Text, Category>, position: Int) {
   }
 }
 
-// Counts as many children as there's room for. Any are only left over if there's a different width
-// for every 32 children, so visiting them takes a time that goes by the number of widths.
-pub fn Census.update(edit self, children: Map<Text, Category>) {
+// Counts more children if the quota allows, or fewer if there are far too many widths.
+pub fn Census.rebalance(edit self, children: Map<Text, Category>) {
   proved require @describes(children.values())
   claim @describes(children.values())
 
-  @most_children = max(@most_children, children.size)
-
-  // The counts may grow to twice their room. Otherwise one child's corrections could have all the
-  // others counted and uncounted each time.
-  room = 2 + children.size / 32
-  if @counts.size > 2 * room {
-    while @counted > 0 and @counts.size > room {
+  quota = base_quota + children.size / children_per_width
+  if @counts.size > overrun_factor * quota {
+    while @counted > 0 and @counts.size > quota {
       invariant @describes(children.values())
       decreases @counted
 
@@ -105,7 +113,7 @@ pub fn Census.update(edit self, children: Map<Text, Category>) {
     }
   }
 
-  while @counted < children.size and @counts.size < room {
+  while @counted < children.size and @counts.size < quota {
     invariant @describes(children.values())
     decreases children.size - @counted
 
@@ -115,7 +123,10 @@ pub fn Census.update(edit self, children: Map<Text, Category>) {
   }
 }
 
-fn Census.count(edit self, child: Tally) {
+// Frees the memory of widths that are no longer counted.
+pub fn Census.shrink_to_fit(edit self) { @counts.shrink_to_fit() }
+
+inline fn Census.count(edit self, child: Tally) {
   proved require @unlimited_width <= no_limit * Size.largest() and child.is_consistent()
   proved require not child.has_limit() or (@counts.get(Int(child.width())) else 0) < Size.largest()
 
@@ -126,7 +137,7 @@ fn Census.count(edit self, child: Tally) {
   }
 }
 
-fn Census.uncount(edit self, child: Tally) {
+inline fn Census.uncount(edit self, child: Tally) {
   proved require @unlimited_width >= 0 and child.is_consistent()
   proved require if child.has_limit() and child.width() > 0 {
     (@counts.get(Int(child.width())) else 0) > 0

@@ -107,10 +107,10 @@ spec fn Proposal.untouched(self, depth: Int) -> List<Category> {
   category = @root.at(@path, depth)
   if @path.get(depth) is some(name) { return children_but(category, name) }
   if @change is :remove_child(name) { return children_but(category, name) }
-  category.children.values()
+  category.children.by_name.values()
 }
 
 pub spec fn children_but(category: Category, name: Str) -> List<Category> {
-  i = category.children.position(name) else return category.children.values()
-  category.children.values().without(i)
+  i = category.children.by_name.position(name) else return category.children.by_name.values()
+  category.children.by_name.values().without(i)
 }

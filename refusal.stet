@@ -119,7 +119,7 @@ pub fn check(root: Category, path: [Text], change: Change) fails Refusal {
 
     proof unlistable_below(root, path, depth + 1)
     ancestors.push(current)
-    if current.children.get(name) is some(child) {
+    if current.children.by_name.get(name) is some(child) {
       current = child
     } else if current.tally.is_closed {
       fail Refusal { category: path[..depth], reason: :closed_to(name) }

@@ -277,7 +277,7 @@ pub fn Totals.rename(edit self, path: [Text], new_name: Str) -> ignorable Bool f
   if name == new_name { return false }
 
   parent = path[..path.size - 1]
-  replaces = @root.find(parent)?.children.has(new_name) else false
+  replaces = @root.find(parent)?.children.by_name.has(new_name) else false
   if replaces { @remove(parent + [new_name]) }
   @rename_child(parent, name, new_name)
   replaces
@@ -415,7 +415,7 @@ pub fn Totals.children(self, path: [Text]) -> List<Text> {
   claim every name: Text { result.has(name) == @lists(path + [name]) }
   claim every i in 1..result.size { result[i - 1] < result[i] }
 
-  var names = @root.locate(path).category.children.keys()
+  var names = @root.locate(path).category.children.by_name.keys()
   names.sort()
   names
 }
@@ -488,7 +488,7 @@ pub spec fn Totals.least(self, path: [Text]) -> Int { @root.least_at(path, path.
 
 // The sum of the least amounts of the listed children.
 pub spec fn Totals.explained(self, path: [Text]) -> Int {
-  @root.at(path, path.size).children.keys().sum(name => @least(path + [name]))
+  @root.at(path, path.size).children.by_name.keys().sum(name => @least(path + [name]))
 }
 
 // Whether the category at a path is marked as closed.

@@ -15,7 +15,7 @@ pub spec data World { amount: Int, parts: List<World> }
 
 // Whether the world agrees with all that's been said about a category and its descendants.
 pub spec fn agrees(world: World, category: Category) -> Bool {
-  children = category.children.values()
+  children = category.children.by_name.values()
   world.parts.size == children.size
     and (every i, part in world.parts { agrees(part, children[i]) })
     and world.unlisted() >= 0
@@ -29,7 +29,7 @@ pub spec fn has_amount(world: World, category: Category, path: [Text], amount: I
   decreases path.size
 
   name = path.first() else return amount == world.amount
-  i = category.children.position(name) else return 0 <= amount <= world.unlisted()
+  i = category.children.by_name.position(name) else return 0 <= amount <= world.unlisted()
   world.parts.get(i) is some(part) and has_amount(part, category.child(name), path[1..], amount)
 }
 

@@ -21,7 +21,8 @@ pub proof fn siblings_add_up(category: Category, name: Str) {
   spec named = category.child(name).tally
   claim others.sum(child => child.tally.floor()) == category.tally.beneath - named.floor()
   claim others.sum(child => child.tally.ceiling())
-    == category.tally.capacity - if category.children.has(name) { named.ceiling() } else { 0 }
+    == category.tally.capacity
+      - if category.children.by_name.has(name) { named.ceiling() } else { 0 }
   claim 0 <= others.sum(child => child.tally.floor()) <= others.sum(child => child.tally.ceiling())
 
   floors_are_within_ceilings(children_but(category, name))
@@ -132,12 +133,13 @@ proof fn sum_of_leasts(parent: Category, children: [Category], least: Int) {
 // The least amounts that the children's own paths lead to are the ones that their parent adds up.
 pub proof fn children_hold_at_least(root: Category, path: [Text]) {
   spec parent = root.at(path, path.size)
-  claim parent.children.keys().sum(name => root.least_at(path + [name], path.size + 1))
-    == parent.children.values().sum(child => parent.least_of(child, root.least_at(path, path.size)))
+  claim parent.children.by_name.keys().sum(name => root.least_at(path + [name], path.size + 1))
+    == parent.children.by_name.values()
+      .sum(child => parent.least_of(child, root.least_at(path, path.size)))
 
   category = root.at(path, path.size)
-  names = category.children.keys()
-  children = category.children.values()
+  names = category.children.by_name.keys()
+  children = category.children.by_name.values()
   prove every i, name in names {
     root.least_at(path + [name], path.size + 1)
       == category.least_of(children[i], root.least_at(path, path.size))

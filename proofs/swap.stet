@@ -46,10 +46,10 @@ pub proof fn swap_keeps_explained(
   require is_swap(before, after, path, swap)
 
   spec moved = destination(path, swap, other)
-  claim after.at(moved, moved.size).children
+  claim after.at(moved, moved.size).children.by_name
       .keys()
       .sum(name => after.least_at(moved + [name], moved.size + 1))
-    == before.at(other, other.size).children
+    == before.at(other, other.size).children.by_name
       .keys()
       .sum(name => before.least_at(other + [name], other.size + 1))
 
@@ -65,14 +65,14 @@ pub proof fn swap_keeps_explained(
 
 proof fn alike_explain_alike(before: Category, after: Category, least: Int) {
   require is_alike(before, after)
-  claim after.children.values().sum(child => after.least_of(child, least))
-    == before.children.values().sum(child => before.least_of(child, least))
+  claim after.children.by_name.values().sum(child => after.least_of(child, least))
+    == before.children.by_name.values().sum(child => before.least_of(child, least))
 
   slack = before.tally.capacity - least
   if before.tally.is_closed {
-    prove after.children.values().sum(child => after.least_of(child, least))
+    prove after.children.by_name.values().sum(child => after.least_of(child, least))
       == tallies(after).sum(tally => max(tally.floor(), tally.ceiling() - slack))
-    prove before.children.values().sum(child => before.least_of(child, least))
+    prove before.children.by_name.values().sum(child => before.least_of(child, least))
       == tallies(before).sum(tally => max(tally.floor(), tally.ceiling() - slack))
   }
 }
@@ -83,7 +83,7 @@ pub spec fn is_alike(before: Category, after: Category) -> Bool {
 }
 
 spec fn tallies(category: Category) -> List<Tally> {
-  category.children.values().map(child => child.tally)
+  category.children.by_name.values().map(child => child.tally)
 }
 
 proof fn same_start(root: Category, one: [Text], other: [Text], depth: Int) {
@@ -115,25 +115,26 @@ proof fn alike_by_children(before: Category, after: Category, first: Text, secon
   require after.tally.figure == before.tally.figure
   require after.tally.is_closed == before.tally.is_closed
   require every name: Text {
-    after.children.get(swapped(name, first, second))?.tally == before.children.get(name)?.tally
+    after.children.by_name.get(swapped(name, first, second))?.tally
+      == before.children.by_name.get(name)?.tally
   }
 
   claim is_alike(before, after)
 
-  names = before.children.keys().map(name => swapped(name, first, second))
+  names = before.children.by_name.keys().map(name => swapped(name, first, second))
   prove names.all_distinct(name => name)
-  prove after.children.keys().all_distinct(name => name)
-  prove every name in names { after.children.keys().has(name) }
-  prove every name in after.children.keys() { names.has(name) } by {
+  prove after.children.by_name.keys().all_distinct(name => name)
+  prove every name in names { after.children.by_name.keys().has(name) }
+  prove every name in after.children.by_name.keys() { names.has(name) } by {
     // Swapping twice gives the name back.
     prove swapped(swapped(name, first, second), first, second) == name
-    prove before.children.has(swapped(name, first, second))
-    prove before.children.keys().has(swapped(name, first, second))
+    prove before.children.by_name.has(swapped(name, first, second))
+    prove before.children.by_name.keys().has(swapped(name, first, second))
   }
 
-  same_members(after.children.keys(), names)
-  permutation_map(after.children.keys(), names, name => after.child(name).tally)
-  prove after.children.keys().map(name => after.child(name).tally) == tallies(after)
+  same_members(after.children.by_name.keys(), names)
+  permutation_map(after.children.by_name.keys(), names, name => after.child(name).tally)
+  prove after.children.by_name.keys().map(name => after.child(name).tally) == tallies(after)
   prove names.map(name => after.child(name).tally) == tallies(before)
   permutation_sum(tallies(after), tallies(before), tally => tally.floor())
   permutation_sum(tallies(after), tallies(before), tally => tally.ceiling())

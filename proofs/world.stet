@@ -45,7 +45,7 @@ proof fn is_sound_from(root: Category, world: World, path: [Text], depth: Int, a
   tally_is_sound(world, category)
   every_category_fits(root, path, depth)
   if depth < path.size {
-    if category.children.position(path[depth]) is some(i) {
+    if category.children.by_name.position(path[depth]) is some(i) {
       siblings_are_sound(world, category, i)
       is_sound_from(root, world.parts[i], path, depth + 1, amount)
     } else {
@@ -75,7 +75,7 @@ pub proof fn tally_is_sound(world: World, category: Category) {
     category.tally.capacity,
   )
 
-  children = category.children.values()
+  children = category.children.by_name.values()
   prove every i, part in world.parts { children[i].tally.allows(part.amount) } by {
     tally_is_sound(part, children[i])
   }
@@ -86,7 +86,7 @@ pub proof fn tally_is_sound(world: World, category: Category) {
 proof fn siblings_are_sound(world: World, category: Category, i: Int) {
   require agrees(world, category) and 0 <= i < world.parts.size
 
-  spec child = category.children.values()[i].tally
+  spec child = category.children.by_name.values()[i].tally
   spec others = world.parts.sum(part => part.amount) - world.parts[i].amount
   claim child.allows(world.parts[i].amount)
   claim is_between(
@@ -95,7 +95,7 @@ proof fn siblings_are_sound(world: World, category: Category, i: Int) {
     category.tally.capacity - child.ceiling(),
   )
 
-  children = category.children.values()
+  children = category.children.by_name.values()
   prove every j, part in world.parts { children[j].tally.allows(part.amount) } by {
     tally_is_sound(part, children[j])
   }
@@ -141,13 +141,13 @@ spec fn example_from(root: Category, path: [Text], depth: Int, amount: Int) -> W
   proof every_category_fits(root, path, depth + 1)
   proof siblings_add_up(category, path[depth])
   prove path[depth..][1..] == path[depth + 1..]
-  i = category.children.position(path[depth]) else {
+  i = category.children.by_name.position(path[depth]) else {
     proof below_unlisted(root, path, depth + 1)
     if category.tally.is_closed { return example(category, least) }
     return example(category, max(least, category.tally.beneath + amount))
   }
 
-  prove identical(category.children.values()[i], root.at(path, depth + 1))
+  prove identical(category.children.by_name.values()[i], root.at(path, depth + 1))
   part = example_from(root, path, depth + 1, amount)
   proof tally_is_sound(part, root.at(path, depth + 1))
   extra = part.amount - root.at(path, depth + 1).tally.floor()
@@ -163,14 +163,15 @@ spec fn example(category: Category, amount: Int) -> World {
   claim category.tally.is_closed or result.unlisted() == amount - category.tally.beneath
 
   spare = if category.tally.is_closed { amount - category.tally.beneath } else { 0 }
-  World { amount, parts: first_parts(category, category.children.size, spare) }
+  World { amount, parts: first_parts(category, category.children.by_name.size, spare) }
 }
 
 // The same, with one child's part given.
 spec fn example_with(category: Category, amount: Int, i: Int, part: World) -> World {
-  require 0 <= i < category.children.size and agrees(part, category.children.values()[i])
+  require 0 <= i < category.children.by_name.size
+    and agrees(part, category.children.by_name.values()[i])
 
-  spec given = category.children.values()[i].tally
+  spec given = category.children.by_name.values()[i].tally
 
   require category.tally.allows(amount)
   require amount - part.amount >= category.tally.beneath - given.floor()
@@ -179,7 +180,7 @@ spec fn example_with(category: Category, amount: Int, i: Int, part: World) -> Wo
 
   claim agrees(result, category) and result.amount == amount and result.parts[i] == part
 
-  children = category.children.values()
+  children = category.children.by_name.values()
   floors = category.tally.beneath - children[i].tally.floor()
   spare = if category.tally.is_closed { amount - part.amount - floors } else { 0 }
   others = example_parts(children.without(i), spare)
@@ -209,15 +210,15 @@ pub spec fn example_parts(children: [Category], spare: Int) -> List<World> {
 
 // The same for the first few of a category's own children, which shows that the recursion ends.
 spec fn first_parts(category: Category, count: Int, spare: Int) -> List<World> {
-  require 0 <= count <= category.children.size
-  require spare == 0 or 0 < spare <= slack_of(category.children.values()[..count])
+  require 0 <= count <= category.children.by_name.size
+  require spare == 0 or 0 < spare <= slack_of(category.children.by_name.values()[..count])
   claim result.size == count
-  claim every i, part in result { agrees(part, category.children.value_at(i)) }
+  claim every i, part in result { agrees(part, category.children.by_name.value_at(i)) }
   claim result.sum(part => part.amount)
-    == category.children.values()[..count].sum(child => child.tally.floor()) + spare
+    == category.children.by_name.values()[..count].sum(child => child.tally.floor()) + spare
 
   if count == 0 { return [] }
-  child = category.children.value_at(count - 1)
+  child = category.children.by_name.value_at(count - 1)
   extra = min(spare, child.tally.ceiling() - child.tally.floor())
   first_parts(category, count - 1, spare - extra) + [example(child, child.tally.floor() + extra)]
 }

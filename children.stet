@@ -1,0 +1,106 @@
+// A category's children. Every change to them is made here, which keeps their census current and
+// frees the memory of those that have gone.
+
+import ./category { Category, blank }
+import ./census { Census, excess_of, unlimited_count }
+import ./range { Amount }
+
+pub type Children {
+  pub readonly by_name: Map<Text, Category> = Map(),
+  // Most categories have too few children to need this. It's boxed, so that those stay small.
+  upkeep: Box<Upkeep>? = none,
+}
+  // The census is never out of date.
+  claim if @upkeep is some(upkeep) { upkeep.census.describes(@by_name.values()) }
+
+type Upkeep {
+  census: Census = Census.new(),
+  // The most children that there have been since memory was last freed. A Map keeps the memory for
+  // that many, and doesn't say how much it has.
+  peak_size: Size = 0,
+}
+
+// Memory is freed once the peak is this many times the size, which spreads the cost of freeing it
+// over the removals.
+const shrink_factor = 4
+
+// It counts no children, so it's true of any.
+const empty_census = Census.new()
+
+pub fn Children.new() -> Children { Children {} }
+
+// Adds up how far each child's width is above a slack.
+pub fn Children.excess(self, slack: Amount) -> i128 {
+  proved require unlimited_count(@by_name.values()) <= 1
+  claim result == excess_of(@by_name.values(), slack)
+
+  (@upkeep?.census else empty_census).excess(@by_name, slack)
+}
+
+// Adds a blank child, for `put_back` to replace, and returns its position.
+pub inline fn Children.add_blank(edit self, name: Str) -> Int {
+  proved require not @by_name.has(name)
+
+  @by_name[name] = Category.new()
+  @by_name.size - 1
+}
+
+// Moves a child out, and leaves a blank one for `put_back` to replace.
+pub inline fn Children.lend(edit self, position: Int) -> Category {
+  proved require 0 <= position < @by_name.size
+
+  if edit @upkeep is some(upkeep) { upkeep.census.replace(@by_name, position, blank) }
+  replace(edit @by_name.value_at(position), Category.new())
+}
+
+pub inline fn Children.put_back(edit self, position: Int, take child: Category) {
+  proved require 0 <= position < @by_name.size
+
+  if edit @upkeep is some(upkeep) { upkeep.census.replace(@by_name, position, child) }
+  @by_name.value_at(position) = child
+  @settle()
+}
+
+pub fn Children.remove(edit self, name: Str) {
+  _ = @take_out(name)
+  @settle()
+  @free_unused_memory()
+}
+
+// Gives each of two children the other's name. They're moved, so their size doesn't matter.
+pub fn Children.swap_names(edit self, first: Str, second: Str) {
+  was_first = @take_out(first)
+  was_second = @take_out(second)
+  if take was_first is some(child) { @by_name[second] = child }
+  if take was_second is some(child) { @by_name[first] = child }
+  @settle()
+}
+
+fn Children.take_out(edit self, name: Str) -> Category? {
+  if edit @upkeep is some(upkeep) { upkeep.census.remove(@by_name, try @by_name.position(name)) }
+  @by_name.swap_remove(name)
+}
+
+// Follows each change, to start the upkeep once it's needed and to keep it in step.
+inline fn Children.settle(edit self) {
+  claim identical(@by_name, old @by_name)
+
+  if @upkeep is none and census.is_worthwhile(@by_name.size) { @upkeep = Box.of(Upkeep {}) }
+  if edit @upkeep is some(upkeep) {
+    upkeep.census.rebalance(@by_name)
+    upkeep.peak_size = max(upkeep.peak_size, @by_name.size)
+  }
+}
+
+// Children that are too few for any upkeep take little memory, and keep it until all have gone.
+fn Children.free_unused_memory(edit self) {
+  claim identical(@by_name.entry_list(), old @by_name.entry_list())
+
+  if @by_name.size > (@upkeep?.peak_size else 0) / shrink_factor { return }
+  @by_name.shrink_to_fit()
+  if not census.is_worthwhile(@by_name.size) { @upkeep = none }
+  if edit @upkeep is some(upkeep) {
+    upkeep.census.shrink_to_fit()
+    upkeep.peak_size = @by_name.size
+  }
+}
