@@ -34,8 +34,8 @@ pub type Change =
   | set_figure(Range?)
   | set_closed(Bool)
   | remove_child(Text)
-  // Lists the child that has either name under the other. No tally depends on a name.
-  | swap_names(Text, Text)
+  // Gives a child a new name, which has to be free. No tally depends on a name.
+  | rename_child(Text, Text)
 
 // Finds the category at a path below this root, if it's listed.
 pub fn Category.find(self, path: [Text]) -> read Category? {
@@ -110,7 +110,7 @@ pub fn Category.explained(self, least: Amount) -> i128 {
 // Returns the tally that a change would leave, which may be an impossible one.
 pub fn Category.tally_after(self, change: Change) -> Tally {
   match change {
-    :list | :swap_names(_, _) => @tally
+    :list | :rename_child(_, _) => @tally
     :set_figure(figure) => Tally { ..@tally, figure }
     :set_closed(is_closed) => Tally { ..@tally, is_closed }
     :remove_child(name) => {
@@ -130,6 +130,7 @@ type Detached { parent: Category, position: Int }
 // Makes a change at a path below this root. The caller has checked that it fits.
 pub fn Category.apply(edit self, path: [Text], change: Change) {
   proved require Proposal { root: self, path, change }.fits()
+  proved require has_free_name(@at(path, path.size).children, change)
   claim is_edit(old self, self, path, change)
   claim every other: List<Text> { is_edit_at(old self, self, path, change, other) } by {
     edit_is_local(old self, self, path, change, other)
@@ -154,8 +155,7 @@ pub fn Category.apply(edit self, path: [Text], change: Change) {
   proof beneath_is_bounded(proposal, path.size)
   prove current.tally_after(change).is_consistent()
   current.tally = current.tally_after(change)
-  if change is :remove_child(name) { current.children.remove(name) }
-  if change is :swap_names(first, second) { current.swap_names(first, second) }
+  change_children(edit current.children, change)
 
   for depth, name in reverse path {
     invariant ancestors.size == depth
@@ -181,10 +181,15 @@ pub fn Category.apply(edit self, path: [Text], change: Change) {
   self = current
 }
 
-fn Category.swap_names(edit self, first: Str, second: Str) {
-  claim @tally == old @tally and has_swapped(old self, self, first, second)
+// Makes the part of a change that `tally_after` leaves out.
+fn change_children(edit children: Children, change: Change) {
+  proved require has_free_name(children, change)
 
-  @children.swap_names(first, second)
+  match change {
+    :list | :set_figure(_) | :set_closed(_) => {}
+    :remove_child(name) => children.remove(name)
+    :rename_child(name, new_name) => children.rename(name, new_name)
+  }
 }
 
 // Moves a child out, and leaves a blank one in its place. Returns its position too.
@@ -307,6 +312,13 @@ spec fn keeps_siblings(before: Category, after: Category, name: Str) -> Bool {
   }
 }
 
+// Whether no child has the new name, if the change is a rename.
+spec fn has_free_name(children: Children, change: Change) -> Bool {
+  if change is :rename_child(_, new_name) { not children.by_name.has(new_name) }
+}
+
+// Moving a child to a free name comes to the same as swapping the two names. The claims call it a
+// swap, since that pairs each path before the rename with just one path after it.
 spec fn has_swapped(before: Category, after: Category, first: Str, second: Str) -> Bool {
   every name: Text {
     identical(
@@ -322,7 +334,9 @@ spec fn swapped(name: Text, first: Text, second: Text) -> Text {
 
 // Where what was at `other` is found after an edit.
 pub spec fn destination(path: [Text], change: Change, other: [Text]) -> List<Text> {
-  if change is :swap_names(first, second) and path.size < other.size and path.is_prefix_of(other) {
+  if change is :rename_child(first, second)
+      and path.size < other.size
+      and path.is_prefix_of(other) {
     return other.with_item_at(path.size, swapped(other[path.size], first, second))
   }
 
@@ -381,7 +395,7 @@ pub spec fn is_edit(before: Category, after: Category, path: [Text], change: Cha
   is_changed(before.tally, after.tally, change)
     and if change is :remove_child(name) {
       not after.children.by_name.has(name) and keeps_siblings(before, after, name)
-    } else if change is :swap_names(first, second) {
+    } else if change is :rename_child(first, second) {
       has_swapped(before, after, first, second)
     } else {
       identical(after.children.by_name, before.children.by_name)

@@ -67,12 +67,17 @@ pub fn Children.remove(edit self, name: Str) {
   @free_unused_memory()
 }
 
-// Gives each of two children the other's name. They're moved, so their size doesn't matter.
-pub fn Children.swap_names(edit self, first: Str, second: Str) {
-  was_first = @take_out(first)
-  was_second = @take_out(second)
-  if take was_first is some(child) { @by_name[second] = child }
-  if take was_second is some(child) { @by_name[first] = child }
+// Moves a child to a name that's free. It isn't copied, so its size doesn't matter.
+pub fn Children.rename(edit self, name: Str, new_name: Str) {
+  proved require not @by_name.has(new_name)
+
+  // Only their order changes, so the parent's tally still holds.
+  claim @by_name.values().sum(child => child.tally.floor())
+    == (old @by_name).values().sum(child => child.tally.floor())
+  claim @by_name.values().sum(child => child.tally.ceiling())
+    == (old @by_name).values().sum(child => child.tally.ceiling())
+
+  if take @take_out(name) is some(child) { @by_name[new_name] = child }
   @settle()
 }
 

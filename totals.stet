@@ -283,11 +283,11 @@ pub fn Totals.rename(edit self, path: [Text], new_name: Str) -> ignorable Bool f
   replaces
 }
 
-// The new name is free, so swapping the two leaves nothing under the old one.
+// Gives a child a name that its parent doesn't list.
 fn Totals.rename_child(edit self, parent: [Text], name: Text, new_name: Text) {
   spec path = parent + [name]
   spec new_path = parent + [new_name]
-  spec swap = Change.swap_names(name, new_name)
+  spec change = Change.rename_child(name, new_name)
   proved require @lists(path) and not @lists(new_path)
   claim every other: List<Text> {
     if path.is_prefix_of(other) {
@@ -300,8 +300,8 @@ fn Totals.rename_child(edit self, parent: [Text], name: Text, new_name: Text) {
     if path.is_prefix_of(other) {
       rest = other[path.size..]
       category.unlisted_is_blank(old @root, new_path, new_path + rest)
-      swap_moves_answers(old self, self, parent, swap, other)
-      swap_moves_answers(old self, self, parent, swap, new_path + rest)
+      swap_moves_answers(old self, self, parent, change, other)
+      swap_moves_answers(old self, self, parent, change, new_path + rest)
     }
   }
 
@@ -310,16 +310,18 @@ fn Totals.rename_child(edit self, parent: [Text], name: Text, new_name: Text) {
       or new_path.is_prefix_of(other)
       or (@is_same_at(old self, other) and @answers_as(other, old self, other))
   } by {
-    swap_moves_answers(old self, self, parent, swap, other)
+    swap_moves_answers(old self, self, parent, change, other)
   }
 
   proof category.unlisted_is_blank(@root, parent, path)
   proof category.listed_can_list(@root, parent, parent.size)
-  proof proposal.widening_fits(@root, parent, swap)
-  @root.apply(parent, :swap_names(name, new_name))
+  proof proposal.widening_fits(@root, parent, change)
+  @root.apply(parent, :rename_child(name, new_name))
 }
 
 fn Totals.change(edit self, path: [Text], change: Change) fails Refusal {
+  proved require change is not :rename_child(_, _)
+
   spec before = (old @root).at(path, path.size).tally
   spec after = (old @root).at(path, path.size).tally_after(change)
   claim if (old @root).can_list(path, path.size)

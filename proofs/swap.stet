@@ -1,10 +1,13 @@
-// The lemmas by which swapping two names changes no answer, and only moves some.
+// The lemmas by which a rename changes no answer, and only moves some. They take it as a swap of
+// two names, for the reason that `has_swapped` gives.
 
 part of category
 
 // Whether one tree is the other with two names swapped at a listed path.
 pub spec fn is_swap(before: Category, after: Category, path: [Text], swap: Change) -> Bool {
-  swap is :swap_names(_, _) and before.lists(path, path.size) and is_edit(before, after, path, swap)
+  swap is :rename_child(_, _)
+    and before.lists(path, path.size)
+    and is_edit(before, after, path, swap)
 }
 
 // Every category has the tally and the bounds that it had, wherever it's found now.
@@ -97,7 +100,7 @@ proof fn same_start(root: Category, one: [Text], other: [Text], depth: Int) {
 // Works up from the swap, since each tally on the path comes from those beneath it.
 proof fn alike_on_path(root: Category, after: Category, path: [Text], swap: Change, depth: Int) {
   require 0 <= depth <= path.size and root.lists(path, path.size)
-  require swap is :swap_names(_, _) and is_edit(root.at(path, depth), after, path[depth..], swap)
+  require swap is :rename_child(_, _) and is_edit(root.at(path, depth), after, path[depth..], swap)
   claim is_alike(root.at(path, depth), after)
   decreases path.size - depth
 
@@ -105,7 +108,7 @@ proof fn alike_on_path(root: Category, after: Category, path: [Text], swap: Chan
   if depth < path.size {
     alike_on_path(root, after.child(path[depth]), path, swap, depth + 1)
     alike_by_children(before, after, path[depth], path[depth])
-  } else if swap is :swap_names(first, second) {
+  } else if swap is :rename_child(first, second) {
     alike_by_children(before, after, first, second)
   }
 }
