@@ -18,7 +18,7 @@ pub type Category {
 }
   // The tally is never out of date.
   claim @tally.beneath == @children.by_name.values().sum(child => child.tally.floor())
-  claim @tally.capacity == @children.by_name.values().sum(child => child.tally.ceiling())
+  claim @tally.ceiling_sum == @children.by_name.values().sum(child => child.tally.ceiling())
   // The amounts beneath a category can always add up to one that its figure allows.
   claim @tally.is_consistent()
 
@@ -89,9 +89,9 @@ pub fn Category.explained(self, least: Amount) -> i128 {
   proof sum_of_leasts(self, @children.by_name.values(), least)
   if not @tally.is_closed or least == @tally.beneath { return @tally.beneath }
 
-  // No child can be further than this below its ceiling. That holds none of them above its floor
-  // if two have no limit.
-  slack = @tally.capacity - least
+  // The slack is how far the children can fall below their ceilings between them, so no one child
+  // can fall further. That holds none of them above its floor if two have no limit.
+  slack = @tally.ceiling_sum - least
   if slack >= no_limit { return @tally.beneath }
 
   // A child that's wider than the slack is held above its floor by the difference.

@@ -23,7 +23,7 @@ pub fn Category.tally_after(self, change: Change) -> Tally {
       Tally {
         ..@tally,
         beneath: @tally.beneath - child.tally.floor(),
-        capacity: @tally.capacity - child.tally.ceiling(),
+        ceiling_sum: @tally.ceiling_sum - child.tally.ceiling(),
       }
     }
   }
@@ -105,13 +105,13 @@ fn Category.detach(edit self, name: Str) -> (Category, Int) {
   proof floors_are_within_ceilings(@children.by_name.values())
   proof siblings_add_up(self, name)
   position = @children.by_name.position(name) else {
-    @tally.capacity += no_limit
+    @tally.ceiling_sum += no_limit
     return (Category {}, @children.add_blank(name))
   }
 
   child = @children.lend(position)
   @tally.beneath -= child.tally.floor()
-  @tally.capacity += no_limit - child.tally.ceiling()
+  @tally.ceiling_sum += no_limit - child.tally.ceiling()
   (child, position)
 }
 
@@ -122,13 +122,13 @@ fn Category.attach(edit self, position: Int, take child: Category) {
   proved require @tally.beneath + child.tally.floor() <= Int.max_value()
   proved require @tally.beneath + child.tally.floor() <= ceiling_of(@tally.figure)
   proved require if @tally.is_closed {
-    @tally.capacity - no_limit + child.tally.ceiling()
+    @tally.ceiling_sum - no_limit + child.tally.ceiling()
       >= max(@tally.figure?.least else 0, @tally.beneath + child.tally.floor())
   }
 
   claim is_attached(old self, self, position, old child)
 
   @tally.beneath += child.tally.floor()
-  @tally.capacity -= no_limit - child.tally.ceiling()
+  @tally.ceiling_sum -= no_limit - child.tally.ceiling()
   @children.put_back(position, child)
 }

@@ -16,7 +16,7 @@ pub fn ceiling_of(figure: Range?) -> i128 {
 }
 
 // This holds the ceilings of more children than a category can have.
-type Capacity = i128 where 0 <= it <= no_limit * no_limit
+type CeilingSum = i128 where 0 <= it <= no_limit * no_limit
 
 // All that matters about a category and its descendants, seen from outside it.
 pub data Tally {
@@ -25,7 +25,7 @@ pub data Tally {
   // The sum of the children's floors.
   beneath: Amount = 0,
   // The sum of their ceilings.
-  capacity: Capacity = 0,
+  ceiling_sum: CeilingSum = 0,
 }
 
 // The least that the category can hold, going only by itself and its descendants.
@@ -36,14 +36,14 @@ pub fn Tally.ceiling(self) -> i128 { min(ceiling_of(@figure), @inside().ceiling)
 
 // What can lie beneath the category, whatever its own figure says.
 pub fn Tally.inside(self) -> Span {
-  Span { floor: @beneath, ceiling: if @is_closed { @capacity } else { no_limit } }
+  Span { floor: @beneath, ceiling: if @is_closed { @ceiling_sum } else { no_limit } }
 }
 
 // What can lie beneath it, apart from one of its children.
 pub fn Tally.beside(self, child: Tally) -> Span {
   Span {
     floor: @beneath - child.floor(),
-    ceiling: if @is_closed { @capacity - child.ceiling() } else { no_limit },
+    ceiling: if @is_closed { @ceiling_sum - child.ceiling() } else { no_limit },
   }
 }
 

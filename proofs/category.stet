@@ -21,7 +21,7 @@ pub proof fn siblings_add_up(category: Category, name: Str) {
   spec named = category.child(name).tally
   claim others.sum(child => child.tally.floor()) == category.tally.beneath - named.floor()
   claim others.sum(child => child.tally.ceiling())
-    == category.tally.capacity
+    == category.tally.ceiling_sum
       - if category.children.by_name.has(name) { named.ceiling() } else { 0 }
   claim 0 <= others.sum(child => child.tally.floor()) <= others.sum(child => child.tally.ceiling())
 
@@ -116,12 +116,12 @@ pub proof fn blank_is_blank_throughout(path: [Text], depth: Int) {
 
 // Says what some of a category's children hold at least, between them.
 proof fn sum_of_leasts(parent: Category, children: [Category], least: Int) {
-  require not parent.tally.is_closed or least <= parent.tally.capacity
+  require not parent.tally.is_closed or least <= parent.tally.ceiling_sum
 
   spec sum = children.sum(child => parent.least_of(child, least))
   spec floors = children.sum(child => child.tally.floor())
   spec ceilings = children.sum(child => child.tally.ceiling())
-  spec slack = if parent.tally.is_closed { parent.tally.capacity - least } else { no_limit }
+  spec slack = if parent.tally.is_closed { parent.tally.ceiling_sum - least } else { no_limit }
   claim 0 <= floors <= ceilings and floors <= sum <= max(floors, ceilings - slack)
   claim if slack >= no_limit { sum == floors }
   claim if parent.tally.is_closed { sum == floors + excess_of(children, slack) }

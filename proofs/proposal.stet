@@ -74,14 +74,14 @@ pub proof fn level_is_right(proposal: Proposal, depth: Int) {
   claim proposal.beneath(depth) == parent.beneath - child.floor() + proposal.floor(depth + 1)
   claim proposal.reach(depth)
     == if parent.is_closed {
-      parent.capacity - child.ceiling() + proposal.ceiling(depth + 1)
+      parent.ceiling_sum - child.ceiling() + proposal.ceiling(depth + 1)
     } else {
       no_limit
     }
 
   claim child.floor() <= parent.beneath
   claim if parent.is_closed {
-    parent.beneath - child.floor() <= parent.capacity - child.ceiling()
+    parent.beneath - child.floor() <= parent.ceiling_sum - child.ceiling()
   }
 
   claim if parent.is_closed { proposal.root.lists(proposal.path, depth + 1) }

@@ -71,7 +71,7 @@ proof fn alike_explain_alike(before: Category, after: Category, least: Int) {
   claim after.children.by_name.values().sum(child => after.least_of(child, least))
     == before.children.by_name.values().sum(child => before.least_of(child, least))
 
-  slack = before.tally.capacity - least
+  slack = before.tally.ceiling_sum - least
   if before.tally.is_closed {
     prove after.children.by_name.values().sum(child => after.least_of(child, least))
       == tallies(after).sum(tally => max(tally.floor(), tally.ceiling() - slack))

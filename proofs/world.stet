@@ -72,7 +72,7 @@ pub proof fn tally_is_sound(world: World, category: Category) {
   claim is_between(
     world.parts.sum(part => part.amount),
     category.tally.beneath,
-    category.tally.capacity,
+    category.tally.ceiling_sum,
   )
 
   children = category.children.by_name.values()
@@ -92,7 +92,7 @@ proof fn siblings_are_sound(world: World, category: Category, i: Int) {
   claim is_between(
     others,
     category.tally.beneath - child.floor(),
-    category.tally.capacity - child.ceiling(),
+    category.tally.ceiling_sum - child.ceiling(),
   )
 
   children = category.children.by_name.values()
@@ -158,7 +158,7 @@ spec fn example_from(root: Category, path: [Text], depth: Int, amount: Int) -> W
 // unlisted, or if the category is closed, is spread over them.
 spec fn example(category: Category, amount: Int) -> World {
   require category.tally.allows(amount)
-  require not category.tally.is_closed or amount <= category.tally.capacity
+  require not category.tally.is_closed or amount <= category.tally.ceiling_sum
   claim agrees(result, category) and result.amount == amount
   claim category.tally.is_closed or result.unlisted() == amount - category.tally.beneath
 
@@ -176,7 +176,7 @@ spec fn example_with(category: Category, amount: Int, i: Int, part: World) -> Wo
   require category.tally.allows(amount)
   require amount - part.amount >= category.tally.beneath - given.floor()
   require not category.tally.is_closed
-    or amount - part.amount <= category.tally.capacity - given.ceiling()
+    or amount - part.amount <= category.tally.ceiling_sum - given.ceiling()
 
   claim agrees(result, category) and result.amount == amount and result.parts[i] == part
 
@@ -191,13 +191,13 @@ spec fn example_with(category: Category, amount: Int, i: Int, part: World) -> Wo
 }
 
 // How much more than their floors some children can hold.
-spec fn slack_of(children: [Category]) -> Int {
+spec fn total_width(children: [Category]) -> Int {
   children.sum(child => child.tally.ceiling()) - children.sum(child => child.tally.floor())
 }
 
 // Builds a part for each child, which together hold this much more than their floors.
 pub spec fn example_parts(children: [Category], spare: Int) -> List<World> {
-  require spare == 0 or 0 < spare <= slack_of(children)
+  require spare == 0 or 0 < spare <= total_width(children)
   claim result.size == children.size
   claim every i, child in children { agrees(result[i], child) }
   claim result.sum(part => part.amount) == children.sum(child => child.tally.floor()) + spare
@@ -211,7 +211,7 @@ pub spec fn example_parts(children: [Category], spare: Int) -> List<World> {
 // The same for the first few of a category's own children, which shows that the recursion ends.
 spec fn first_parts(category: Category, count: Int, spare: Int) -> List<World> {
   require 0 <= count <= category.children.by_name.size
-  require spare == 0 or 0 < spare <= slack_of(category.children.by_name.values()[..count])
+  require spare == 0 or 0 < spare <= total_width(category.children.by_name.values()[..count])
   claim result.size == count
   claim every i, part in result { agrees(part, category.children.by_name.value_at(i)) }
   claim result.sum(part => part.amount)

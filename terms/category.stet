@@ -30,7 +30,7 @@ pub spec fn Category.least_at(self, path: [Text], depth: Int) -> Int {
 // The least that a listed child can hold, given the least that this category can.
 pub spec fn Category.least_of(self, child: Category, least: Int) -> Int {
   if not @tally.is_closed { return child.tally.floor() }
-  max(child.tally.floor(), least - (@tally.capacity - child.tally.ceiling()))
+  max(child.tally.floor(), least - (@tally.ceiling_sum - child.tally.ceiling()))
 }
 
 // The most that it can hold, or `no_limit`.

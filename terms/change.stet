@@ -8,8 +8,8 @@ spec fn is_detached(before: Category, detached: Detached, name: Str) -> Bool {
   after.tally.figure == before.tally.figure
     and after.tally.is_closed == before.tally.is_closed
     and after.tally.beneath == before.tally.beneath - child.floor()
-    and after.tally.capacity
-      == before.tally.capacity
+    and after.tally.ceiling_sum
+      == before.tally.ceiling_sum
         + no_limit
         - (if before.children.by_name.has(name) { child.ceiling() } else { 0 })
     and after.children.by_name.position(name) == detached.position
@@ -21,7 +21,7 @@ spec fn is_attached(before: Category, after: Category, position: Int, child: Cat
   after.tally.figure == before.tally.figure
     and after.tally.is_closed == before.tally.is_closed
     and after.tally.beneath == before.tally.beneath + child.tally.floor()
-    and after.tally.capacity == before.tally.capacity - no_limit + child.tally.ceiling()
+    and after.tally.ceiling_sum == before.tally.ceiling_sum - no_limit + child.tally.ceiling()
     and 0 <= position < before.children.by_name.size
     and identical(after.children.by_name.get(before.children.by_name.key_at(position)), some(child))
     and keeps_siblings(before, after, before.children.by_name.key_at(position))
