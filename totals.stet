@@ -6,7 +6,7 @@
 
 pub module
 
-part proofs/totals
+part lines, proofs/totals
 
 // A claim says nothing about a call that doesn't return, so these rule such calls out.
 must not panic
@@ -14,7 +14,9 @@ must terminate
 
 import ./answer
 import ./category { Category, Change }
+import ./feasibility
 import ./proposal { Proposal }
+import ./quoting
 import ./range
 import ./refusal
 import ./world
@@ -23,7 +25,6 @@ pub type Amount = range.Amount
 pub type Range = range.Range
 
 pub type Answer = answer.Answer
-pub type MissingName = refusal.MissingName
 pub type Reason = refusal.Reason
 pub type Refusal = refusal.Refusal
 
@@ -332,7 +333,7 @@ fn Totals.change(edit self, path: [Text], change: Change) fails Refusal {
     proposal.widening_fits(old @root, path, change)
   }
 
-  refusal.check(@root, path, change)
+  feasibility.check(@root, path, change)
   @root.apply(path, change)
 }
 
@@ -433,23 +434,6 @@ pub fn Totals.is_closed(self, path: [Text]) -> Bool {
   claim result == @is_marked(path)
 
   @root.find(path)?.tally.is_closed else false
-}
-
-// Reads a path from a line, such as "Wales/Cardiff". It's split at each slash, and nothing is
-// trimmed. It fails if any name is empty, so no line means the whole map.
-pub fn parse_path(line: Str) -> List<Text> fails MissingName {
-  claim fails == line.bytes.parts('/').any(name => name.size == 0)
-
-  // The path is all that the line says, so it's never an ancestor of the category that was meant.
-  claim if succeeds { result.join("/") == line }
-  claim if succeeds {
-    result.size > 0 and every name in result { name.size > 0 and not name.has('/') }
-  }
-
-  path = line.split('/').map(name => copy name)
-  proof parts_rejoin(line.bytes, path.map(name => name.bytes), "/")
-  if path.has("") { fail MissingName { line } }
-  path
 }
 
 // The claims above are written in these terms.

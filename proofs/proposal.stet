@@ -1,4 +1,4 @@
-// The lemmas by which `refusal.check`, which sees only the tallies on a path, judges an edit as
+// The lemmas by which `feasibility.check`, which sees only the tallies on a path, judges an edit as
 // worlds do.
 
 part of proposal
