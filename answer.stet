@@ -48,9 +48,15 @@ pub fn answer_for(place: Place) -> Answer {
   }
 
   least = Int(place.bounds.floor)
-  greatest = Amount.of(place.bounds.ceiling)
-  if greatest == least { :deduced(least) } else { :bounded(least, greatest) }
+  if is_only_bounded(place) {
+    :bounded(least, Amount.of(place.bounds.ceiling))
+  } else {
+    :deduced(least)
+  }
 }
+
+// Whether a category's bounds are apart. Those of an exact figure never are.
+pub fn is_only_bounded(place: Place) -> Bool { place.bounds.floor < place.bounds.ceiling }
 
 // Returns the bounds of a category, each less the least that its children can hold.
 pub fn remainder_for(place: Place) -> Range {

@@ -8,7 +8,9 @@ pub module
 
 part lines, proofs/totals
 
-// A claim says nothing about a call that doesn't return, so these rule such calls out.
+// A claim says nothing about a call that doesn't return, so these rule such calls out. But a proof
+// can't rely on them, so `amount`, `remainder` and `unexplained` repeat them as claims. Otherwise
+// each claim that calls one of the three would only be proved on the assumption that it returns.
 must not panic
 must terminate
 
@@ -40,20 +42,13 @@ pub fn Totals.new() -> Totals {
 
 // States a category's exact total, in place of any figure that it had.
 pub fn Totals.state(edit self, path: [Text], amount: Int) fails Refusal {
-  claim if succeeds { @figure_at(path) == Range.exactly(amount) } else { identical(self, old self) }
-  claim @keeps_figures(old self, except: path) and @keeps_marks(old self, except: none)
-  claim if succeeds { @also_lists(old self, path) }
-
-  // A figure or a correction is accepted just when it leaves the figures possible.
-  claim succeeds
-    == (amount >= 0
-      and (old self).propose(path, :set_figure(Range.exactly(amount))).is_acceptable())
-  claim if fails refusal {
-    if amount < 0 {
-      refusal.category == path and refusal.reason is :negative
-    } else {
-      (old self).propose(path, :set_figure(Range.exactly(amount))).is_explained_by(refusal)
-    }
+  claim succeeds or identical(self, old self)
+  claim if amount < 0 {
+    fails refusal and refusal.category == path and refusal.reason is :negative
+  } else if fails refusal {
+    (old self).has_to_refuse(path, Range.exactly(amount), refusal)
+  } else {
+    @has_taken(old self, path, Range.exactly(amount))
   }
 
   // A report that arrives twice is never turned away.
@@ -274,14 +269,21 @@ pub fn Totals.rename(edit self, path: [Text], new_name: Str) -> ignorable Bool f
   }
 
   name = path.last() else fail Refusal { category: [], reason: :no_name }
-  if not @is_listed(path) { fail Refusal { category: path, reason: :not_listed } }
+  parent = path[..path.size - 1]
+  if not @lists_child(parent, name) { fail Refusal { category: path, reason: :not_listed } }
   if name == new_name { return false }
 
-  parent = path[..path.size - 1]
-  replaces = @root.find(parent)?.children.by_name.has(new_name) else false
+  replaces = @lists_child(parent, new_name)
   if replaces { @remove(parent + [new_name]) }
   @rename_child(parent, name, new_name)
   replaces
+}
+
+// It's `is_listed(parent + [name])`, without the time that it takes to copy the path.
+fn Totals.lists_child(self, parent: [Text], name: Str) -> Bool {
+  claim result == @lists(parent + [name])
+
+  @root.find(parent)?.children.by_name.has(name) else false
 }
 
 // Gives a child a name that its parent doesn't list.
@@ -409,7 +411,7 @@ pub fn Totals.unexplained(self, path: [Text]) -> Amount? {
 
   proof category.children_hold_at_least(@root, path)
   place = @root.locate(path)
-  if place.bounds.floor < place.bounds.ceiling { none } else { answer.remainder_for(place).least }
+  if answer.is_only_bounded(place) { none } else { answer.remainder_for(place).least }
 }
 
 // Returns the names of a category's listed children, sorted by their bytes.
@@ -524,7 +526,9 @@ pub spec fn Totals.answers_as(self, path: [Text], before: Totals, old_path: [Tex
     and @explained(path) == before.explained(old_path)
 }
 
-// `answers_as` can't make these calls itself, since a claim's paths may be longer than a program's.
+// `rename` claims that amounts, labels and remainders are kept, but says so by `answers_as`, which
+// can't make these calls itself, since a claim's paths may be longer than a program's. This proves
+// that it means the same. README.md's promise rests on it, so it stays though nothing calls it.
 pub proof fn answers_are_equal(after: Totals, path: [Text], before: Totals, old_path: [Text]) {
   require after.answers_as(path, before, old_path)
   claim after.amount(path) == before.amount(old_path)
