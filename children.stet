@@ -15,8 +15,8 @@ pub type Children {
 
 type Upkeep {
   census: Census = Census.new(),
-  // The most children that there have been since memory was last freed. A Map keeps the memory for
-  // that many, and doesn't say how much it has.
+  // The most children that there have been since memory was last freed, as of the last removal. A
+  // Map keeps the memory for that many, and doesn't say how much it has.
   peak_size: Size = 0,
 }
 
@@ -37,6 +37,9 @@ pub fn Children.excess(self, slack: Amount) -> i128 {
   (@upkeep?.census else empty_census).excess(@by_name, slack)
 }
 
+// An edit lends a child and puts it back at each level of its path. So those steps, and the
+// census's part in them, are inline, which saves several percent of its time.
+
 // Adds a blank child, for `put_back` to replace, and returns its position.
 pub inline fn Children.add_blank(edit self, name: Str) -> Int {
   proved require not @by_name.has(name)
@@ -53,6 +56,7 @@ pub inline fn Children.lend(edit self, position: Int) -> Category {
   replace(edit @by_name.value_at(position), Category.new())
 }
 
+// Ends an edit that `add_blank` or `lend` began.
 pub inline fn Children.put_back(edit self, position: Int, take child: Category) {
   proved require 0 <= position < @by_name.size
 
@@ -62,6 +66,8 @@ pub inline fn Children.put_back(edit self, position: Int, take child: Category) 
 }
 
 pub fn Children.remove(edit self, name: Str) {
+  // The size only falls here, so this is the one place that has to note its peak.
+  if edit @upkeep is some(upkeep) { upkeep.peak_size = max(upkeep.peak_size, @by_name.size) }
   _ = @take_out(name)
   @settle()
   @free_unused_memory()
@@ -86,15 +92,12 @@ fn Children.take_out(edit self, name: Str) -> Category? {
   @by_name.swap_remove(name)
 }
 
-// Follows each change, to start the upkeep once it's needed and to keep it in step.
+// Ends each edit. It starts the upkeep once there are enough children, and rebalances the census.
 inline fn Children.settle(edit self) {
   claim identical(@by_name, old @by_name)
 
   if @upkeep is none and census.is_worthwhile(@by_name.size) { @upkeep = Box.of(Upkeep {}) }
-  if edit @upkeep is some(upkeep) {
-    upkeep.census.rebalance(@by_name)
-    upkeep.peak_size = max(upkeep.peak_size, @by_name.size)
-  }
+  if edit @upkeep is some(upkeep) { upkeep.census.rebalance(@by_name) }
 }
 
 // Children that are too few for any upkeep take little memory, and keep it until all have gone.
