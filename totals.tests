@@ -61,41 +61,6 @@ test "names are taken exactly as they're given" {
   expect totals.amount([]) == :bounded(15, none)
 }
 
-test "answers and refusals can be printed" {
-  expect "{Answer.stated(3)}, {Answer.deduced(0)}" == "3 (stated), 0 (deduced)"
-  expect "{Answer.bounded(1, 2)}" == "1 to 2 (bounded)"
-  expect "{Answer.bounded(1, none)}" == "1 or more (bounded)"
-  expect "{Refusal { category: ["a", "b"], reason: :exceeded(2) }}"
-    == "a > b: the amounts beneath it would exceed its total by 2"
-  expect "{Refusal { category: [], reason: :negative }}"
-    == "the whole map: an amount can't be negative"
-  expect "{Refusal { category: ["a"], reason: :short(2) }}"
-    == "a: the amounts beneath it would fall 2 short of its total"
-  expect "{Refusal { category: ["a"], reason: :closed_to("b") }}"
-    == "a: it's closed, and doesn't list b"
-  expect "{Refusal { category: [], reason: :too_large }}"
-    == "the whole map: the figures would add up to more than 9223372036854775807"
-}
-
-test "a printed refusal can't be taken for one about another category" {
-  expect "{Refusal { category: ["Wales", "Age > 65"], reason: :negative }}"
-    == `Wales > "Age > 65": an amount can't be negative`
-  expect "{Refusal { category: [""], reason: :negative }}" == `"": an amount can't be negative`
-  expect "{Refusal { category: ["the whole map"], reason: :negative }}"
-    == `"the whole map": an amount can't be negative`
-  expect "{Refusal { category: ["Mid Wales"], reason: :closed_to("Powys ") }}"
-    == `Mid Wales: it's closed, and doesn't list "Powys "`
-
-  // A spreadsheet may leave a byte order mark or a no-break space at one end of a name.
-  (name, shown) = each(
-    ("\u{feff}", `"\ufeff"`),
-    ("\u{feff}Powys", `"\ufeffPowys"`),
-    ("Powys\u{a0}", `"Powys\u00a0"`),
-  )
-  expect "{Refusal { category: [name], reason: :negative }}"
-    == "{shown}: an amount can't be negative"
-}
-
 // A closed total of 100, of which the north has 30 and the south hasn't reported.
 fn two_regions() -> Totals {
   var totals = totals_of([([], 100), (["north"], 30)])
@@ -259,10 +224,4 @@ test "a figure can be read back, and a deduced amount isn't one" {
   totals = two_regions()
   expect totals.figure(["north"]) == Range { least: 30, greatest: 30 }
   expect totals.figure(["south"]) is none and totals.figure(["east"]) is none
-}
-
-test "a range can be printed" {
-  expect "{Range.exactly(3)}" == "3"
-  expect "{Range { least: 1, greatest: 4 }}" == "1 to 4"
-  expect "{Range { least: 500, greatest: none }}" == "500 or more"
 }

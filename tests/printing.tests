@@ -1,8 +1,99 @@
-// Reads printed refusals back as a person would, whatever their names hold.
+// How answers, ranges and refusals are printed.
 
 import json
-import totals { MissingName, Refusal, Totals, parse_path }
+import totals { Answer, MissingName, Range, Reason, Refusal, Totals, parse_path }
 import unicode
+
+test "an answer can be printed" {
+  expect "{Answer.stated(3)}, {Answer.deduced(0)}" == "3 (stated), 0 (deduced)"
+  expect "{Answer.bounded(1, 2)}" == "1 to 2 (bounded)"
+  expect "{Answer.bounded(1, none)}" == "1 or more (bounded)"
+}
+
+test "a range can be printed" {
+  expect "{Range.exactly(3)}" == "3"
+  expect "{Range { least: 1, greatest: 4 }}" == "1 to 4"
+  expect "{Range { least: 500, greatest: none }}" == "500 or more"
+}
+
+fn printed(category: [Text], reason: Reason) -> Text { "{Refusal { category, reason }}" }
+
+test "a refusal can be printed, whatever its reason" {
+  expect printed([], :negative) == "the whole map: an amount can't be negative"
+  expect printed(["A"], :least_above_greatest) == "A: a range's least can't be above its greatest"
+  expect printed(["A"], :unit_below_one) == "A: a rounded figure's unit can't be below 1"
+  expect printed(["A"], :not_a_multiple) == "A: a rounded figure has to be a multiple of its unit"
+  expect printed(["a", "b"], :exceeded(2))
+    == "a > b: the amounts beneath it would exceed its total by 2"
+  expect printed(["a"], :short(2)) == "a: the amounts beneath it would fall 2 short of its total"
+  expect printed(["a"], :closed_to("b")) == "a: it's closed, and doesn't list b"
+  expect printed([], :too_large)
+    == "the whole map: the figures would add up to more than 9223372036854775807"
+  expect printed(["South", "Bath"], :not_listed) == "South > Bath: it isn't listed"
+  expect printed([], :no_name) == "the whole map: it has no name"
+}
+
+test "a printed refusal can't be taken for one about another category" {
+  expect printed(["Wales", "Age > 65"], :negative)
+    == `Wales > "Age > 65": an amount can't be negative`
+  expect printed([""], :negative) == `"": an amount can't be negative`
+  expect printed(["the whole map"], :negative) == `"the whole map": an amount can't be negative`
+  expect printed(["Mid Wales"], :closed_to("Powys "))
+    == `Mid Wales: it's closed, and doesn't list "Powys "`
+
+  // A spreadsheet may leave a byte order mark or a no-break space at one end of a name.
+  (name, shown) = each(
+    ("\u{feff}", `"\ufeff"`),
+    ("\u{feff}Powys", `"\ufeffPowys"`),
+    ("Powys\u{a0}", `"Powys\u00a0"`),
+  )
+  expect printed([name], :negative) == "{shown}: an amount can't be negative"
+}
+
+test "a name that only looks like a listed one is shown with what it hides" {
+  (name, shown) = each(
+    ("Bath\u{200e}", `"Bath\u200e"`),
+    ("Ba\u{ad}th", `"Ba\u00adth"`),
+    ("Old\u{a0}Bath", `"Old\u00a0Bath"`),
+    ("Ba\u{85}\u{2028}\u{2029}th", `"Ba\u0085\u2028\u2029th"`),
+    ("Bath\u{fe0f}", `"Bath\ufe0f"`),
+    ("Bath\u{e0001}", `"Bath\udb40\udc01"`),
+  )
+
+  var totals = Totals.new()
+  for town in ["Bath", "Old Bath"] { totals.list([town]) }
+  totals.close([])
+  expect totals.state([name], 1) fails refusal
+    and refusal.reason == :closed_to(name)
+    and "{refusal}" == "the whole map: it's closed, and doesn't list {shown}"
+}
+
+test "a category's hidden characters are escaped, and its visible ones aren't" {
+  (region, town, shown) = each(
+    ("Old Town", "Zü\u{200b}rich", `Old Town > "Zü\u200brich"`),
+    ("Zürich", "東京", "Zürich > 東京"),
+    ("Old Town", "Ba\tth", `Old Town > "Ba\tth"`),
+  )
+
+  var totals = Totals.new()
+  expect totals.state([region, town], -1) fails refusal
+    and "{refusal}" == "{shown}: an amount can't be negative"
+}
+
+test "a backslash alone doesn't bring quotes" {
+  (name, shown) = each((`A\B`, `A\B`), (`A\B:`, `"A\\B:"`), ("Ba\u{7f}th", `"Ba\u007fth"`))
+  var totals = Totals.new()
+  totals.close([])
+  expect totals.state([name], 1) fails refusal
+    and "{refusal}" == "the whole map: it's closed, and doesn't list {shown}"
+}
+
+test "a refused line is shown with what it hides" {
+  expect parse_path("/Ba\u{ad}th") fails missing
+    and "{missing}" == `the line "/Ba\u00adth" has a missing name`
+}
+
+// The rest of this file reads what's printed back as a person would, whatever its names hold.
 
 // Names are mostly built from the pieces that a refusal is printed with, and from hidden ones.
 const pieces: List<Text> = [
@@ -68,7 +159,7 @@ fn read_category(text: Str) -> (List<Text>, Str) {
 }
 
 fn check_reads_back(category: [Text], child: Text) {
-  line = "{Refusal { category, reason: :closed_to(child) }}"
+  line = printed(category, :closed_to(child))
   expect line.lines() == [line] and not line.chars.any(is_hidden)
 
   (path, reason) = read_category(line)
@@ -92,7 +183,7 @@ test "every hidden character is escaped, and any other is left as it is" {
     if is_hidden(char) or char is '>' | ':' | '"' {
       check_reads_back([name], "{char}")
     } else {
-      expect "{Refusal { category: [name], reason: :not_listed }}" == "{name}: it isn't listed"
+      expect printed([name], :not_listed) == "{name}: it isn't listed"
     }
   }
 }
@@ -100,50 +191,7 @@ test "every hidden character is escaped, and any other is left as it is" {
 test "a line with a missing name is printed with nothing hidden, and can be read back" (
   line: Name,
 ) {
-  printed = "{MissingName { line: line.spelling() }}"
-  expect not printed.chars.any(is_hidden)
-  expect read_name(printed.trim_prefix("the line ")) == (line.spelling(), "has a missing name")
-}
-
-test "a name that only looks like a listed one is shown with what it hides" {
-  (name, shown) = each(
-    ("Bath\u{200e}", `"Bath\u200e"`),
-    ("Ba\u{ad}th", `"Ba\u00adth"`),
-    ("Old\u{a0}Bath", `"Old\u00a0Bath"`),
-    ("Ba\u{85}\u{2028}\u{2029}th", `"Ba\u0085\u2028\u2029th"`),
-    ("Bath\u{fe0f}", `"Bath\ufe0f"`),
-    ("Bath\u{e0001}", `"Bath\udb40\udc01"`),
-  )
-
-  var totals = Totals.new()
-  for town in ["Bath", "Old Bath"] { totals.list([town]) }
-  totals.close([])
-  expect totals.state([name], 1) fails refusal
-    and refusal.reason == :closed_to(name)
-    and "{refusal}" == "the whole map: it's closed, and doesn't list {shown}"
-}
-
-test "a category's hidden characters are escaped, and its visible ones aren't" {
-  (region, town, shown) = each(
-    ("Old Town", "Zü\u{200b}rich", `Old Town > "Zü\u200brich"`),
-    ("Zürich", "東京", "Zürich > 東京"),
-    ("Old Town", "Ba\tth", `Old Town > "Ba\tth"`),
-  )
-
-  var totals = Totals.new()
-  expect totals.state([region, town], -1) fails refusal
-    and "{refusal}" == "{shown}: an amount can't be negative"
-}
-
-test "a backslash alone doesn't bring quotes" {
-  (name, shown) = each((`A\B`, `A\B`), (`A\B:`, `"A\\B:"`), ("Ba\u{7f}th", `"Ba\u007fth"`))
-  var totals = Totals.new()
-  totals.close([])
-  expect totals.state([name], 1) fails refusal
-    and "{refusal}" == "the whole map: it's closed, and doesn't list {shown}"
-}
-
-test "a refused line is shown with what it hides" {
-  expect parse_path("/Ba\u{ad}th") fails missing
-    and "{missing}" == `the line "/Ba\u00adth" has a missing name`
+  shown = "{MissingName { line: line.spelling() }}"
+  expect not shown.chars.any(is_hidden)
+  expect read_name(shown.trim_prefix("the line ")) == (line.spelling(), "has a missing name")
 }

@@ -94,8 +94,6 @@ test "a range that makes no sense is refused before a closed parent is looked at
   expect totals.state_range(["A"], 5, -1) fails Refusal { category: ["A"], reason: :negative }
   expect totals.state_range(["A"], -1) fails Refusal { category: ["A"], reason: :negative }
   expect totals.state_range(["A"], 0, 4) fails Refusal { category: [], reason: :closed_to("A") }
-  expect "{Refusal { category: ["A"], reason: :least_above_greatest }}"
-    == "A: a range's least can't be above its greatest"
 }
 
 test "a greatest amount that's more than an Int holds is no limit" {

@@ -96,12 +96,6 @@ test "the same name changes nothing, and an unlisted path or the whole map is re
   expect totals.amount(["North", "Ayr"]) == :stated(5) and totals == before
 }
 
-test "a rename's refusals can be printed" {
-  expect "{Refusal { category: ["South", "Bath"], reason: :not_listed }}"
-    == "South > Bath: it isn't listed"
-  expect "{Refusal { category: [], reason: :no_name }}" == "the whole map: it has no name"
-}
-
 test "a category that its closed parent needs isn't replaced until that's reopened" {
   var totals = Totals.new()
   totals.state([], 100)

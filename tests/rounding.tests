@@ -93,11 +93,6 @@ test "a rounded figure that makes no sense is refused before a closed parent is 
 
   expect totals.state_rounded(["A"], -10, 10) fails Refusal { category: ["A"], reason: :negative }
   expect totals.state_rounded(["A"], -1, 0) fails Refusal { category: ["A"], reason: :negative }
-
-  expect "{Refusal { category: ["A"], reason: :unit_below_one }}"
-    == "A: a rounded figure's unit can't be below 1"
-  expect "{Refusal { category: ["A"], reason: :not_a_multiple }}"
-    == "A: a rounded figure has to be a multiple of its unit"
 }
 
 test "a true table of twelve regions is accepted in any order, and its bounds hold the truth" {
