@@ -10,9 +10,9 @@ type Calls =
   | close_and_reopen
   | read
   | ranges
-  | closed_remainder
   | rename
-  | watch
+  | watch_exact_towns
+  | watch_ranged_towns
 
 type Figures =
   | exact
@@ -23,6 +23,8 @@ type Figures =
   | all_widths_differed
 
 const region: List<Text> = ["region"]
+const first_town: List<Text> = ["region", "town 0"]
+const second_town: List<Text> = ["region", "town 1"]
 
 fn map_of(towns: Int, figures: Figures) -> Totals {
   var totals = Totals.new()
@@ -52,88 +54,109 @@ fn map_of(towns: Int, figures: Figures) -> Totals {
 // Makes the calls on the region, which holds all the towns. Returns whether they did as expected.
 fn make(edit totals: Totals, calls: Calls) -> Bool {
   match calls {
-    :state => {
-      totals.state(region, 500_000)
-      totals.state(["region", "town 0"], 2)
-      totals.amount(region) == :stated(500_000)
-    }
-    :refuse => {
-      totals.state(region, 0) catch _ { return true }
-      false
-    }
-    :withdraw => {
-      totals.state(region, 500_000)
-      totals.withdraw(region) == Range.exactly(500_000)
-    }
-    :list_and_remove => {
-      totals.list(region)
-      totals.list(["region", "new town"])
-      totals.remove(["region", "new town"])
-      not totals.is_listed(["region", "new town"])
-    }
-    :close_and_reopen => {
-      totals.close(region)
-      totals.reopen(region)
-      not totals.is_closed(region)
-    }
+    :state => state(edit totals)
+    :refuse => refuse(edit totals)
+    :withdraw => withdraw(edit totals)
+    :list_and_remove => list_and_remove(edit totals)
+    :close_and_reopen => close_and_reopen(edit totals)
     :read => totals.children([]) == region and totals.unexplained([]) is not none
-    :ranges => {
-      totals.close(region)
-      totals.state_range(region, 50)
-      totals.state_rounded(["region", "town 0"], 10, 10)
-      is_right = totals.amount(["region", "town 0"]) == :bounded(5, 14)
-        and totals.figure(region)?.least == 50
-      totals.state(["region", "town 0"], 1)
-      totals.withdraw(region)
-      totals.reopen(region)
-      is_right and totals.remainder(region).least == 0
-    }
-    :closed_remainder => {
-      totals.close(region)
-      var is_right = totals.unexplained(region) == 0
-
-      // With one town unknown and then two, under an exact figure and under a range.
-      for unknown, town in ["town 0", "town 1"] {
-        totals.withdraw(["region", town])
-        totals.state(region, 500_000)
-        is_right = is_right and (totals.unexplained(region) == 0) == (unknown == 0)
-        totals.state_rounded(region, 500_000, 1000)
-        is_right = is_right and (totals.remainder(region).least == 0) == (unknown == 0)
-      }
-
-      totals.withdraw(region)
-      for town in ["town 0", "town 1"] { totals.state(["region", town], 1) }
-      totals.reopen(region)
-      is_right
-    }
-    :rename => {
-      // The region has all the towns beneath it, and a town has them beside it.
-      totals.list(["regoin"])
-      replaces_region = totals.rename(region, "regoin")
-      replaces_town = totals.rename(["regoin", "town 0"], "twon 0")
-      totals.list(["regoin", "town 0"])
-      replaces_region
-        and not replaces_town
-        and totals.rename(["regoin", "twon 0"], "town 0")
-        and not totals.rename(["regoin"], "region")
-    }
-    :watch => {
-      totals.close(region)
-      for town in ["town 0", "town 1"] { totals.state_range(["region", town], 1, 9) }
-
-      // Every town is held within 1 of its greatest, and then one of them has no greatest.
-      most = totals.amount(region).greatest() else return false
-      totals.state(region, most - 1)
-      is_held = totals.unexplained(region) is some(rest) and 0 < rest < most
-      totals.withdraw(["region", "town 0"])
-      is_right = is_held and totals.remainder(region).least >= 8
-
-      totals.withdraw(region)
-      for town in ["town 0", "town 1"] { totals.state(["region", town], 1) }
-      totals.reopen(region)
-      is_right
-    }
+    :ranges => state_ranges(edit totals)
+    :rename => rename(edit totals)
+    :watch_exact_towns => watch(edit totals, town_width: 0)
+    :watch_ranged_towns => watch(edit totals, town_width: 8)
   }
+}
+
+fn state(edit totals: Totals) -> Bool {
+  totals.state(region, 500_000)
+  totals.state(first_town, 2)
+  totals.amount(region) == :stated(500_000)
+}
+
+fn refuse(edit totals: Totals) -> Bool {
+  totals.state(region, 0) catch _ { return true }
+  false
+}
+
+fn withdraw(edit totals: Totals) -> Bool {
+  totals.state(region, 500_000)
+  totals.withdraw(region) == Range.exactly(500_000)
+}
+
+fn list_and_remove(edit totals: Totals) -> Bool {
+  totals.list(region)
+  totals.list(["region", "new town"])
+  totals.remove(["region", "new town"])
+  not totals.is_listed(["region", "new town"])
+}
+
+fn close_and_reopen(edit totals: Totals) -> Bool {
+  totals.close(region)
+  totals.reopen(region)
+  not totals.is_closed(region)
+}
+
+fn state_ranges(edit totals: Totals) -> Bool {
+  totals.close(region)
+  totals.state_range(region, 50)
+  totals.state_rounded(first_town, 10, 10)
+  is_right = totals.amount(first_town) == :bounded(5, 14) and totals.figure(region)?.least == 50
+  put_back(edit totals)
+  is_right and totals.remainder(region).least == 0
+}
+
+// The region has all the towns beneath it, and a town has them beside it.
+fn rename(edit totals: Totals) -> Bool {
+  totals.list(["regoin"])
+  replaces_region = totals.rename(region, "regoin")
+  replaces_town = totals.rename(["regoin", "town 0"], "twon 0")
+  totals.list(["regoin", "town 0"])
+  replaces_region
+    and not replaces_town
+    and totals.rename(["regoin", "twon 0"], "town 0")
+    and not totals.rename(["regoin"], "region")
+}
+
+// Gives two towns this width, and reads the closed region's remainder as their figures are lost.
+fn watch(edit totals: Totals, town_width: Int) -> Bool {
+  totals.close(region)
+  totals.state_range(first_town, 1, 1 + town_width)
+  totals.state_range(second_town, 1, 1 + town_width)
+  least = totals.amount(region).least()
+  most = totals.amount(region).greatest() else return false
+
+  // If the towns aren't all exact, a total holds every one within 1 of its greatest.
+  var is_right = if least == most {
+    totals.unexplained(region) == 0
+  } else {
+    totals.state(region, most - 1)
+    totals.unexplained(region) is some(rest) and 0 < rest < most
+  }
+
+  // One town with no limit takes all that the others can't. With two, neither has to take any.
+  totals.withdraw(first_town)
+  is_right = is_right and leaves(edit totals, _ => most - least - town_width)
+  totals.withdraw(second_town)
+  is_right = is_right and leaves(edit totals, total => total - (least - 2))
+  put_back(edit totals)
+  is_right
+}
+
+// Whether the region has the least remainder that's expected for its least total, under an exact
+// figure and under a range.
+fn leaves(edit totals: Totals, expected: fn(Int) -> Int) -> Bool {
+  totals.state(region, 500_000)
+  if totals.unexplained(region) != expected(500_000) { return false }
+  totals.state_rounded(region, 500_000, 1000)
+  totals.remainder(region).least == expected(499_500)
+}
+
+// Leaves the region open and with no figure, and its first two towns exact.
+fn put_back(edit totals: Totals) {
+  totals.withdraw(region)
+  totals.reopen(region)
+  totals.state(first_town, 1)
+  totals.state(second_town, 1)
 }
 
 // Returns the best of several rounds, since a busy machine can hold up any one of them.
@@ -186,10 +209,9 @@ fn main() -> u8 {
     var small = map_of(100, figures), large = map_of(100_000, figures)
     for calls in Calls.all {
       // This is the one cost that may grow.
-      if calls is :watch and figures is :all_widths_differ { continue }
-
-      // Its answers are those of exact towns.
-      if calls is :closed_remainder and figures is not :exact { continue }
+      if calls is :watch_exact_towns | :watch_ranged_towns and figures is :all_widths_differ {
+        continue
+      }
 
       limit = time_of(edit small, calls) * 10 + 200us
       time = time_of(edit large, calls)
