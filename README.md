@@ -182,7 +182,7 @@ No call panics or runs forever, so no sum overflows and no index is out of range
 **Where the proofs stop.** They rest on two definitions, which use none of the sums that the code keeps: world.stet says what it means to agree with the figures, and proposal.stet says when an edit is possible and a refusal is true. Both use `Range.has` for an amount that's within a figure. They assume that memory doesn't run out, and take the claims of Stet's standard library as given. They say nothing of speed or of printed text. No rule is left to a check at run time.
 
 ## What's only tested
-- That those definitions say what was meant. tests/model.tests compares every answer, remainder and refusal with a separate model that tries every amount, on small trees of many shapes and depths, with exact figures and ranges up to the limit of an Int. The model renames by moving each path, which checks that names don't bear on what's possible. tests/wide.tests checks the remainders of tables too wide for it.
+- That those definitions say what was meant. tests/agreement.tests compares every answer, remainder and refusal with a separate model that tries every amount, on small trees of many shapes and depths, with exact figures and ranges up to the limit of an Int. The model renames by moving each path, which checks that names don't bear on what's possible. tests/wide.tests checks the remainders of tables too wide for it.
 - How answers, ranges and refusals are printed, by examples. tests/printing.tests also reads generated names back from refusals, and checks for every character of Unicode that it's escaped just when it should be.
 - That the code on this page works in a program that adds the package. test/readme.sh runs it, and slow/importer.sh proves one that forbids panics and makes every call but `remove` and `rename`.
 - That a call's time doesn't grow with the map, apart from the exceptions under Calls. test/cost.stet times the calls on a hundred towns and on a hundred thousand, with exact figures and with ranges of one width, several and many. test/watch.stet watches the remainder of 200,000 rounded towns.
