@@ -19,27 +19,3 @@ for example in example*; do
   stet run > printed
   diff expected printed
 done
-
-# The way to read a path gives the category that a line means, and none if a name is missing.
-recipe=$(sed -n 's/.*To read one from a line, write `\([^`]*\)`.*/\1/p' "$package/README.md")
-cat > src/main.stet <<END
-import local/totals { Totals }
-
-fn path_of(line: Str) -> List<Text> { $recipe }
-
-fn main() {
-  var hives = Totals.new()
-  hives.state([], 1000)
-  hives.state(path_of("North"), 400)
-  hives.state(path_of("South/Bath"), 150)
-  for line in "South/Bath\n\n".lines() {
-    hives.remove(path_of(line)) catch _ { Console.print("refused") }
-  }
-
-  hives.state(path_of("North/"), 160) catch _ { Console.print("refused") }
-  for path in [List<Text>(), ["North"], ["South"]] { Console.print("{hives.amount(path)}") }
-}
-END
-printf '%s\n' refused refused '1000 (stated)' '400 (stated)' '0 to 600 (bounded)' > expected
-stet run > printed
-diff expected printed

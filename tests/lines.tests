@@ -14,6 +14,15 @@ test "a blank line is refused, and only the line before it is removed" {
   expect refused == [""]
   expect not hives.is_listed(["South", "Bath"]) and hives.is_listed(["South"])
   expect hives.amount(["North"]) == :stated(400) and hives.unexplained([]) == 600
+  expect hives.amount([]) == :stated(1000) and hives.amount(["South"]) == :bounded(0, 600)
+}
+
+test "a row with a blank town is refused, and its region keeps its figure" {
+  var hives = Totals.new(), refused = List<Text>()
+  hives.state([], 1000)
+  hives.state(parse_path("North"), 400)
+  hives.state(parse_path("North/"), 160) catch MissingName(missing) { refused.push(missing.line) }
+  expect refused == ["North/"] and hives.amount(["North"]) == :stated(400)
 }
 
 test "a line with an empty name is refused" {
