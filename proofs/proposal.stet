@@ -108,10 +108,7 @@ pub proof fn level_fits(proposal: Proposal, depth: Int) {
   require 0 <= depth <= proposal.path.size and proposal.fits()
   claim proposal.floor(depth) <= Int.max_value()
 
-  if depth > 0 {
-    level_fits(proposal, depth - 1)
-    level_is_right(proposal, depth - 1)
-  }
+  if depth > 0 { level_fits(proposal, depth - 1) }
 }
 
 // An edit fits if it lets its category hold all that it could before.
